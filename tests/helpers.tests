@@ -1,0 +1,18 @@
+import promised { BlockHeap, Class, SizeClass }
+
+pub const small = Class<3>.at(0)
+pub const medium = Class<3>.at(1)
+pub const large = Class<3>.at(2)
+
+// A heap with this many blocks of 16, 64 and 256 bytes.
+pub fn heap_with(smalls: u32, mediums: u32, larges: u32) -> BlockHeap<3> {
+  BlockHeap.new([
+    SizeClass { block_size: 16, block_count: smalls },
+    SizeClass { block_size: 64, block_count: mediums },
+    SizeClass { block_size: 256, block_count: larges },
+  ])
+}
+
+pub fn availability(heap: BlockHeap<3>) -> [u32; 3] {
+  [heap.available(small), heap.available(medium), heap.available(large)]
+}
