@@ -6,9 +6,12 @@ pub module
 import arrays
 import tasks
 import ./class
+import ./plan
 import ./pool { Pool }
 
 pub type Class<n> = class.Class<n>
+pub type Plan<n> = plan.Plan<n>
+pub type TooManyBlocks = plan.TooManyBlocks
 
 // One size class of a new heap: how many bytes a block has, and how many blocks there are.
 pub data SizeClass { block_size: Size, block_count: u32 }

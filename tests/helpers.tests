@@ -1,4 +1,4 @@
-import promised { BlockHeap, Class, SizeClass }
+import promised { BlockHeap, Class, Plan, SizeClass }
 
 pub const small = Class<3>.at(0)
 pub const medium = Class<3>.at(1)
@@ -15,4 +15,13 @@ pub fn heap_with(smalls: u32, mediums: u32, larges: u32) -> BlockHeap<3> {
 
 pub fn availability(heap: BlockHeap<3>) -> [u32; 3] {
   [heap.available(small), heap.available(medium), heap.available(large)]
+}
+
+// A plan whose one path draws up to this many blocks of each class.
+pub fn plan_for(smalls: Size, mediums: Size, larges: Size) -> Plan<3> {
+  Plan.sequence([
+    Plan.repeat(smalls, Plan.block(small)),
+    Plan.repeat(mediums, Plan.block(medium)),
+    Plan.repeat(larges, Plan.block(large)),
+  ])
 }

@@ -1,0 +1,67 @@
+// Describes what an operation might allocate.
+//
+// A plan keeps only its worst case, which is worked out as the plan is put together. So plans cost
+// no memory, and nesting or repeating them never makes a reservation slower.
+
+import ./class { Class }
+
+// For each class, the most blocks that any one path through the description draws.
+pub type Plan<n> { needs: [u32; n] }
+
+Plan is Equal
+
+// The plan would need 2^32 or more blocks of this class, which is more than a heap can have.
+pub data TooManyBlocks { class_index: Size }
+
+TooManyBlocks is Shown {
+  fn text(self) -> Text {
+    "no heap has as many blocks of class {@class_index} as the plan needs"
+  }
+}
+
+// The most blocks of a class that any path needs.
+pub fn Plan.need<n>(self, class: Class<n>) -> u32 { @needs[class.index] }
+
+// Allocates nothing. As an alternative, this makes another plan optional.
+pub fn Plan.nothing<n>() -> Plan<n> { Plan { needs: [0; n] } }
+
+// Allocates one block.
+pub fn Plan.block<n>(class: Class<n>) -> Plan<n> {
+  var needs = [u32(0); n]
+  needs[class.index] = 1
+  Plan { needs }
+}
+
+// Follows all of the steps, one after another.
+pub fn Plan.sequence<n>(steps: [Plan<n>]) -> Plan<n> fails TooManyBlocks {
+  var needs = [u32(0); n]
+  for step in steps {
+    for index in 0..n {
+      needs[index] = needs[index].checked_add(step.needs[index])
+        else fail TooManyBlocks { class_index: index }
+    }
+  }
+
+  Plan { needs }
+}
+
+// Follows any one of the options.
+pub fn Plan.alternatives<n>(options: [Plan<n>]) -> Plan<n> {
+  var needs = [u32(0); n]
+  for option in options {
+    for index in 0..n { needs[index] = max(needs[index], option.needs[index]) }
+  }
+
+  Plan { needs }
+}
+
+// Follows the body from zero to at_most times, and may take another path through it each time.
+pub fn Plan.repeat<n>(at_most: Size, body: Plan<n>) -> Plan<n> fails TooManyBlocks {
+  var needs = [u32(0); n]
+  for index in 0..n {
+    needs[index] = u32.of(i128(at_most) * body.needs[index])
+      else fail TooManyBlocks { class_index: index }
+  }
+
+  Plan { needs }
+}
