@@ -6,7 +6,7 @@
 import ./class { Class }
 
 // For each class, the most blocks that any one path through the description draws.
-pub type Plan<n> { needs: [u32; n] }
+pub type Plan<n> { pub readonly needs: [u32; n] }
 
 Plan is Equal
 

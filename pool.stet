@@ -14,7 +14,11 @@ pub type Pool {
 
   // A stack of the free blocks. It has room for them all, and its first free_count items count.
   free_stack: List<u32>,
-  pub readonly free_count: u32,
+  free_count: u32,
+
+  // How many of the free blocks are promised to tickets. They're all alike, so it needn't say
+  // which.
+  pub readonly reserved: u32 = 0,
 }
 
 pub fn Pool.new(block_size: Size, block_count: u32) -> Pool {
@@ -27,9 +31,26 @@ pub fn Pool.new(block_size: Size, block_count: u32) -> Pool {
   }
 }
 
-// Returns a free block's index and its new generation.
-pub fn Pool.allocate(edit self) -> (u32, u64)? {
-  if @free_count == 0 { return none }
+// How many blocks are free, and promised to nobody.
+pub fn Pool.available(self) -> u32 { @free_count - @reserved }
+
+pub fn Pool.reserve(edit self, count: u32) {
+  require count <= @available()
+
+  @reserved += count
+}
+
+pub fn Pool.unreserve(edit self, count: u32) {
+  require count <= @reserved
+
+  @reserved -= count
+}
+
+// Takes one of the reserved blocks, and returns its index and its new generation.
+pub fn Pool.draw(edit self) -> (u32, u64) {
+  require @reserved > 0
+
+  @reserved -= 1
   @free_count -= 1
   index = @free_stack[@free_count]
   @generations[index] += 1

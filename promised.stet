@@ -34,6 +34,19 @@ pub type Block<n> {
 
 Block is Equal
 
+// The right to draw the blocks that were set aside for a plan. It can't be copied or dropped, so a
+// program that would spend it twice or forget to close it doesn't compile.
+pub unique type Ticket<n> { heap: HeapId, remaining: [u32; n] } must finish
+
+// Why a reservation was refused. If several classes were short, this is the first of them.
+pub data Shortage { class_index: Size, needed: u32, available: u32 }
+
+Shortage is Shown {
+  fn text(self) -> Text {
+    "the plan needs {@needed} of class {@class_index}'s blocks, with {@available} available"
+  }
+}
+
 // Takes all of the heap's memory from the system. No other call asks for any.
 pub fn BlockHeap.new<n>(classes: [SizeClass; n]) -> BlockHeap<n> uses tasks {
   BlockHeap {
@@ -54,12 +67,63 @@ pub fn BlockHeap.class_for<n>(self, bytes: Size) -> Class<n>? {
   Class<n>.at(try best)
 }
 
-// How many blocks of a class can be allocated.
-pub fn BlockHeap.available<n>(self, class: Class<n>) -> u32 { @pools[class.index].free_count }
+// How many blocks of a class are free, and promised to nobody.
+pub fn BlockHeap.available<n>(self, class: Class<n>) -> u32 { @pools[class.index].available() }
 
-// Returns a block, or none if the class has none available. Its bytes aren't cleared.
+// How many blocks of a class the open tickets may still draw.
+pub fn BlockHeap.reserved<n>(self, class: Class<n>) -> u32 { @pools[class.index].reserved }
+
+// Sets aside a plan's worst case in every class, or else fails and changes nothing.
+pub fn BlockHeap.reserve<n>(edit self, plan: Plan<n>) -> Ticket<n> fails Shortage {
+  for index, needed in plan.needs {
+    available = @pools[index].available()
+    if needed > available { fail Shortage { class_index: index, needed, available } }
+  }
+
+  for index, needed in plan.needs { @pools[index].reserve(needed) }
+
+  Ticket { heap: @id, remaining: plan.needs }
+}
+
+// Whether a ticket came from this heap. No other heap accepts it.
+pub fn BlockHeap.issued<n>(self, ticket: Ticket<n>) -> Bool { ticket.heap == @id }
+
+// How many more blocks of a class the ticket can draw.
+pub fn Ticket.left<n>(self, class: Class<n>) -> u32 { @remaining[class.index] }
+
+// Returns one of a ticket's blocks, in constant time. Its bytes aren't cleared. It panics if the
+// ticket has none left in that class, which means that the caller didn't follow its plan.
+pub fn BlockHeap.draw<n>(edit self, edit ticket: Ticket<n>, class: Class<n>) -> Block<n> {
+  require @issued(ticket), ticket.left(class) > 0
+
+  ticket.remaining[class.index] -= 1
+  (index, generation) = @pools[class.index].draw()
+  Block { class, index, generation, heap: @id }
+}
+
+// Like draw, but returns none if the ticket has no block left in that class.
+pub fn BlockHeap.try_draw<n>(edit self, edit ticket: Ticket<n>, class: Class<n>) -> Block<n>? {
+  require @issued(ticket)
+
+  if ticket.left(class) > 0 { @draw(edit ticket, class) } else { none }
+}
+
+// Gives back the blocks that a ticket didn't draw. Those that it drew stay in use until they're
+// freed.
+pub fn BlockHeap.close<n>(edit self, take ticket: Ticket<n>) {
+  require @issued(ticket)
+
+  Ticket { remaining, .. } = take ticket
+  for index, unused in remaining { @pools[index].unreserve(unused) }
+}
+
+// Returns a block without a ticket, or none if the class has none available. It never takes a
+// promised block. The bytes aren't cleared.
 pub fn BlockHeap.allocate<n>(edit self, class: Class<n>) -> Block<n>? {
-  (index, generation) = try @pools[class.index].allocate()
+  edit pool = @pools[class.index]
+  if pool.available() == 0 { return none }
+  pool.reserve(1)
+  (index, generation) = pool.draw()
   Block { class, index, generation, heap: @id }
 }
 

@@ -1,4 +1,4 @@
-import promised { BlockHeap, Class, Plan, SizeClass }
+import promised { BlockHeap, Class, Plan, SizeClass, Ticket }
 
 pub const small = Class<3>.at(0)
 pub const medium = Class<3>.at(1)
@@ -24,4 +24,8 @@ pub fn plan_for(smalls: Size, mediums: Size, larges: Size) -> Plan<3> {
     Plan.repeat(mediums, Plan.block(medium)),
     Plan.repeat(larges, Plan.block(large)),
   ])
+}
+
+pub fn must_reserve(edit heap: BlockHeap<3>, plan: Plan<3>) -> Ticket<3> {
+  heap.reserve(plan) catch shortage { panic("{shortage}") }
 }
