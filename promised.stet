@@ -8,10 +8,13 @@ import tasks
 import ./class
 import ./plan
 import ./pool { Pool }
+import ./report
 
 pub type Class<n> = class.Class<n>
 pub type Plan<n> = plan.Plan<n>
 pub type TooManyBlocks = plan.TooManyBlocks
+pub type Report<n> = report.Report<n>
+pub type Usage = report.Usage
 
 // One size class of a new heap: how many bytes a block has, and how many blocks there are.
 pub data SizeClass { block_size: Size, block_count: u32 }
@@ -36,7 +39,7 @@ Block is Equal
 
 // The right to draw the blocks that were set aside for a plan. It can't be copied or dropped, so a
 // program that would spend it twice or forget to close it doesn't compile.
-pub unique type Ticket<n> { heap: HeapId, remaining: [u32; n] } must finish
+pub unique type Ticket<n> { heap: HeapId, reserved: [u32; n], remaining: [u32; n] } must finish
 
 // Why a reservation was refused. If several classes were short, this is the first of them.
 pub data Shortage { class_index: Size, needed: u32, available: u32 }
@@ -82,7 +85,7 @@ pub fn BlockHeap.reserve<n>(edit self, plan: Plan<n>) -> Ticket<n> fails Shortag
 
   for index, needed in plan.needs { @pools[index].reserve(needed) }
 
-  Ticket { heap: @id, remaining: plan.needs }
+  Ticket { heap: @id, reserved: plan.needs, remaining: plan.needs }
 }
 
 // Whether a ticket came from this heap. No other heap accepts it.
@@ -108,13 +111,21 @@ pub fn BlockHeap.try_draw<n>(edit self, edit ticket: Ticket<n>, class: Class<n>)
   if ticket.left(class) > 0 { @draw(edit ticket, class) } else { none }
 }
 
-// Gives back the blocks that a ticket didn't draw. Those that it drew stay in use until they're
-// freed.
-pub fn BlockHeap.close<n>(edit self, take ticket: Ticket<n>) {
+// Gives back the blocks that a ticket didn't draw, and reports how many those were. The ones that
+// it drew stay in use until they're freed.
+pub fn BlockHeap.close<n>(edit self, take ticket: Ticket<n>) -> ignorable Report<n> {
   require @issued(ticket)
 
-  Ticket { remaining, .. } = take ticket
+  Ticket { reserved, remaining, .. } = take ticket
   for index, unused in remaining { @pools[index].unreserve(unused) }
+
+  Report {
+    classes: arrays.filled_by(index => Usage {
+      block_size: @pools[index].block_size,
+      reserved: reserved[index],
+      drawn: reserved[index] - remaining[index],
+    }),
+  }
 }
 
 // Returns a block without a ticket, or none if the class has none available. It never takes a

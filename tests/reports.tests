@@ -1,0 +1,27 @@
+import promised { Plan, Usage }
+import ./helpers { heap_with, large, medium, plan_for, small }
+
+test "a report compares what was drawn with what was reserved" {
+  var heap = heap_with(9, 9, 9)
+  var ticket = heap.reserve(plan_for(3, 0, 2))
+  for class in [small, large, small] { _ = heap.draw(edit ticket, class) }
+  report = heap.close(take ticket)
+
+  expect report.usage(small) == Usage { block_size: 16, reserved: 3, drawn: 2 }
+  expect report.usage(medium).unused() == 0 and report.usage(large).unused() == 1
+  expect (report.reserved_bytes(), report.drawn_bytes(), report.unused_bytes()) == (560, 288, 272)
+  expect "{report}" == "drew 2 of 3 x 16 B, 1 of 2 x 256 B, and left 272 of 560 bytes unused"
+}
+
+test "a block that was drawn and freed still counts as drawn" {
+  var heap = heap_with(1, 0, 0)
+  var ticket = heap.reserve(Plan.block(small))
+  heap.free(heap.draw(edit ticket, small))
+  expect heap.close(take ticket).unused_bytes() == 0
+}
+
+test "an empty plan's report says so" {
+  var heap = heap_with(1, 1, 1)
+  ticket = heap.reserve(Plan<3>.nothing())
+  expect "{heap.close(take ticket)}" == "reserved nothing"
+}
