@@ -33,6 +33,9 @@ test "a need that's too large to count is an error, and never wraps to a small o
   expect Plan.repeat(1 << 56, full) fails TooManyBlocks { class_index: 1 }
 }
 
+expect "{TooManyBlocks { class_index: 1 }}"
+  == "no heap has as many blocks of class 1 as the plan needs"
+
 const constant_plan = Plan.repeat(4, Plan.block(large))
 
 expect needs(constant_plan) == [0, 0, 4]

@@ -1,0 +1,67 @@
+// Callers on several cores share one heap, behind a lock.
+
+import cores
+import promised { Block, BlockHeap, Class, Plan, Ticket }
+import ./helpers { availability, heap_with, large, plan_for, small }
+
+locked port Memory = LockedHeap
+
+port type LockedHeap { heap: BlockHeap<3> }
+
+pub fn LockedHeap.reserve(edit self, plan: Plan<3>) -> Ticket<3>? {
+  @heap.reserve(plan) catch _ { return none }
+}
+
+pub fn LockedHeap.draw(edit self, edit ticket: Ticket<3>, class: Class<3>, mark: u8) -> Block<3> {
+  block = @heap.draw(edit ticket, class)
+  @heap.bytes(block).fill(mark)
+  block
+}
+
+pub fn LockedHeap.close(edit self, take ticket: Ticket<3>) { @heap.close(take ticket) }
+
+pub fn LockedHeap.allocate(edit self, class: Class<3>) -> Block<3>? { @heap.allocate(class) }
+
+pub fn LockedHeap.free(edit self, block: Block<3>) { @heap.free(block) }
+
+pub fn LockedHeap.is_marked(self, block: Block<3>, mark: u8) -> Bool {
+  @heap.bytes(block).all(byte => byte == mark)
+}
+
+pub fn LockedHeap.availability(self) -> [u32; 3] { availability(@heap) }
+
+// Returns false if it was refused, and otherwise has to get its blocks and keep them to itself.
+fn update(mark: u8) -> Bool {
+  var ticket = Memory.reserve(plan_for(2, 0, 1)) else return false
+  var blocks = List<Block<3>>()
+  for class in [small, large, small][..mark] { blocks.push(Memory.draw(edit ticket, class, mark)) }
+  Memory.close(take ticket)
+  for block in blocks {
+    expect Memory.is_marked(block, mark)
+    Memory.free(block)
+  }
+
+  true
+}
+
+// Takes every large block that it can get.
+fn hoard() {
+  var blocks = List<Block<3>>()
+  while Memory.allocate(large) is some(block) { blocks.push(block) }
+  for block in blocks { Memory.free(block) }
+}
+
+test "three updates and a hoarder run at once, and every accepted update finishes" {
+  with Memory = LockedHeap { heap: heap_with(4, 0, 3) } {
+    simulate(only: [], () => {
+      _ = cores.map([u8(0), 1, 2, 3], caller => if caller == 0 {
+        hoard()
+      } else {
+        _ = update(caller)
+      })
+    })
+
+    expect Memory.availability() == [4, 0, 3]
+    expect update(3)
+  }
+}
