@@ -20,7 +20,7 @@ pub type Usage = report.Usage
 pub data SizeClass { block_size: Size, block_count: u32 }
 
 // A heap with n size classes. It can't be copied, since its blocks would then belong to two heaps.
-pub unique type BlockHeap<n> { id: HeapId, pools: [Pool; n] }
+pub unique type BlockHeap<n> { id: HeapId, pools: [Pool; n] } where n > 0
 
 // Nothing waits on this key. It's used because no two are ever the same.
 type HeapId = tasks.Notify
