@@ -52,9 +52,11 @@ Shortage is Shown {
 
 // Takes all of the heap's memory from the system. No other call asks for any.
 pub fn BlockHeap.new<n>(classes: [SizeClass; n]) -> BlockHeap<n> uses tasks {
+  // arrays.map would be shorter, but it copies the first pool, memory and all.
+  pools = classes.map(each => Pool.new(each.block_size, each.block_count))
   BlockHeap {
     id: HeapId.new(),
-    pools: arrays.map(classes, each => Pool.new(each.block_size, each.block_count)),
+    pools: arrays.from_list<n, Pool>(take pools) else panic("there's a pool for each class"),
   }
 }
 

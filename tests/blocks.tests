@@ -68,3 +68,12 @@ test "a size gets the smallest class that fits, in whatever order they were give
 
   expect heap.class_for(101) is none
 }
+
+test "making a heap takes little more memory than the heap keeps" {
+  available = tasks.isolated(limits: tasks.Limits { memory: 12 << 20 }, () => {
+    heap = BlockHeap.new([SizeClass { block_size: 1 << 20, block_count: 8 }])
+    heap.available(Class<1>.at(0))
+  })
+
+  expect available == 8
+}
