@@ -20,8 +20,27 @@ pub type Pool {
   // which.
   pub readonly reserved: u32 = 0,
 }
+  // Every promise is backed by a free block.
+  claim @reserved <= @free_count
+  claim @free_stack.size == @generations.size and @generations.size <= u32.max_value()
+  claim @memory.size == @generations.size * @block_size
+
+  // The stack has all of the free blocks, each of them once, and no others.
+  claim @free_count == @generations.count(generation => generation % 2 == 0)
+  claim every depth in 0..@free_count {
+    @free_stack.get(depth) is some(index)
+      and @generations.get(index) is some(generation)
+      and generation % 2 == 0
+  }
+  claim every depth in 0..min(@free_count, @free_stack.size) {
+    every below in 0..depth { @free_stack[below] != @free_stack[depth] }
+  }
 
 pub fn Pool.new(block_size: Size, block_count: u32) -> Pool {
+  claim result.block_size == block_size
+  claim result.available() == block_count and result.reserved == 0
+  claim every index: u32 { result.generation_in_use(index) is none }
+
   Pool {
     block_size,
     memory: List.filled(block_size * block_count, fresh_byte),
@@ -50,6 +69,13 @@ pub fn Pool.unreserve(edit self, count: u32) {
 pub fn Pool.draw(edit self) -> (u32, u64) {
   require @reserved > 0
 
+  claim never panics
+  claim @reserved == old @reserved - 1 and @available() == (old self).available()
+
+  // The block wasn't in use and now is, and no other block is touched.
+  claim (old self).generation_in_use(result.0) is none and @generation_in_use(result.0) == result.1
+  claim @differs_only_in(old self, result.0)
+
   @reserved -= 1
   @free_count -= 1
   index = @free_stack[@free_count]
@@ -60,13 +86,17 @@ pub fn Pool.draw(edit self) -> (u32, u64) {
 pub fn Pool.free(edit self, index: u32) {
   require @generation_in_use(index) is not none
 
+  claim @reserved == old @reserved and @available() == (old self).available() + 1
+  claim @generation_in_use(index) is none
+  claim @differs_only_in(old self, index)
+
   @generations[index] += 1
   @free_stack[@free_count] = index
   @free_count += 1
 }
 
 // Returns none if the block is free, or if there's no such block.
-pub fn Pool.generation_in_use(self, index: Int) -> u64? {
+pub fn Pool.generation_in_use(self, index: u32) -> u64? {
   generation = try @generations.get(index)
   if generation % 2 == 1 { generation } else { none }
 }
@@ -74,4 +104,20 @@ pub fn Pool.generation_in_use(self, index: Int) -> u64? {
 pub fn Pool.bytes(self, index: u32) -> edit [u8] {
   start = index * @block_size
   @memory[start..start + @block_size]
+}
+
+// Whether all of the bytes are as they were, and so is every block but this one.
+pub spec fn Pool.differs_only_in(self, before: Pool, index: u32) -> Bool {
+  @block_size == before.block_size and @memory == before.memory and every other: u32 {
+    other == index or @generation_in_use(other) == before.generation_in_use(other)
+  }
+}
+
+// Whether this many more blocks are reserved, and nothing else has changed.
+pub spec fn Pool.is_rebooked(self, before: Pool, change: Int) -> Bool {
+  @reserved == before.reserved + change
+    and @free_count == before.free_count
+    and @block_size == before.block_size
+    and @memory == before.memory
+    and @generations == before.generations
 }

@@ -4,6 +4,7 @@
 pub module
 
 import arrays
+import cost
 import tasks
 import ./class
 import ./plan
@@ -52,6 +53,12 @@ Shortage is Shown {
 
 // Takes all of the heap's memory from the system. No other call asks for any.
 pub fn BlockHeap.new<n>(classes: [SizeClass; n]) -> BlockHeap<n> uses tasks {
+  require n > 0
+
+  claim every class: Class<n> {
+    result.available(class) == classes[class.index].block_count and result.reserved(class) == 0
+  }
+
   // arrays.map would be shorter, but it copies the first pool, memory and all.
   pools = classes.map(each => Pool.new(each.block_size, each.block_count))
   BlockHeap {
@@ -80,12 +87,32 @@ pub fn BlockHeap.reserved<n>(self, class: Class<n>) -> u32 { @pools[class.index]
 
 // Sets aside a plan's worst case in every class, or else fails and changes nothing.
 pub fn BlockHeap.reserve<n>(edit self, plan: Plan<n>) -> Ticket<n> fails Shortage {
+  claim fails == any index in 0..n { plan.needs[index] > (old @pools)[index].available() }
+  claim if fails { identical(self, old self) }
+  claim if succeeds { @issued(result) and result.remaining == plan.needs }
+  claim if succeeds {
+    every index in 0..n {
+      @pools[index].is_rebooked((old @pools)[index], plan.needs[index])
+    }
+  }
+
+  claim @id == old @id
+  claim never panics
+
   for index, needed in plan.needs {
     available = @pools[index].available()
     if needed > available { fail Shortage { class_index: index, needed, available } }
   }
 
-  for index, needed in plan.needs { @pools[index].reserve(needed) }
+  for index, needed in plan.needs {
+    invariant every done in 0..index {
+      @pools[done].is_rebooked((old @pools)[done], plan.needs[done])
+    }
+
+    invariant every rest in index..n { identical(@pools[rest], (old @pools)[rest]) }
+
+    @pools[index].reserve(needed)
+  }
 
   Ticket { heap: @id, reserved: plan.needs, remaining: plan.needs }
 }
@@ -100,6 +127,16 @@ pub fn Ticket.left<n>(self, class: Class<n>) -> u32 { @remaining[class.index] }
 // ticket has none left in that class, which means that the caller didn't follow its plan.
 pub fn BlockHeap.draw<n>(edit self, edit ticket: Ticket<n>, class: Class<n>) -> Block<n> {
   require @issued(ticket), ticket.left(class) > 0
+
+  claim never allocates
+  claim cost.steps() <= 1
+  claim result.class == class and @has(result) and not (old self).has(result)
+  claim every block: Block<n> { block == result or @has(block) == (old self).has(block) }
+  claim every other: Class<n> {
+    ticket.left(other) == (old ticket).left(other) - Int(other == class)
+      and @reserved(other) == (old self).reserved(other) - Int(other == class)
+      and @available(other) == (old self).available(other)
+  }
 
   ticket.remaining[class.index] -= 1
   (index, generation) = @pools[class.index].draw()
@@ -118,8 +155,25 @@ pub fn BlockHeap.try_draw<n>(edit self, edit ticket: Ticket<n>, class: Class<n>)
 pub fn BlockHeap.close<n>(edit self, take ticket: Ticket<n>) -> ignorable Report<n> {
   require @issued(ticket)
 
+  claim every index in 0..n {
+    @pools[index].is_rebooked((old @pools)[index], -Int((old ticket).remaining[index]))
+  }
+
+  claim every class: Class<n> {
+    result.usage(class).unused() == (old ticket).left(class)
+      and result.usage(class).reserved == (old ticket).reserved[class.index]
+  }
+
   Ticket { reserved, remaining, .. } = take ticket
-  for index, unused in remaining { @pools[index].unreserve(unused) }
+  for index, unused in remaining {
+    invariant every done in 0..index {
+      @pools[done].is_rebooked((old @pools)[done], -Int(remaining[done]))
+    }
+
+    invariant every rest in index..n { identical(@pools[rest], (old @pools)[rest]) }
+
+    @pools[index].unreserve(unused)
+  }
 
   Report {
     classes: arrays.filled_by(index => Usage {
@@ -133,6 +187,14 @@ pub fn BlockHeap.close<n>(edit self, take ticket: Ticket<n>) -> ignorable Report
 // Returns a block without a ticket, or none if the class has none available. It never takes a
 // promised block. The bytes aren't cleared.
 pub fn BlockHeap.allocate<n>(edit self, class: Class<n>) -> Block<n>? {
+  claim (result is none) == ((old self).available(class) == 0)
+  claim if result is some(block) {
+    block.class == class and @has(block) and not (old self).has(block)
+  }
+
+  claim every block: Block<n> { block == result or @has(block) == (old self).has(block) }
+  claim every other: Class<n> { @reserved(other) == (old self).reserved(other) }
+
   edit pool = @pools[class.index]
   if pool.available() == 0 { return none }
   pool.reserve(1)
@@ -148,6 +210,10 @@ pub fn BlockHeap.has<n>(self, block: Block<n>) -> Bool {
 // Makes a block available again. It panics if the block was already freed or is another heap's.
 pub fn BlockHeap.free<n>(edit self, block: Block<n>) {
   require @has(block)
+
+  claim not @has(block) and @available(block.class) == (old self).available(block.class) + 1
+  claim every other: Block<n> { other == block or @has(other) == (old self).has(other) }
+  claim every class: Class<n> { @reserved(class) == (old self).reserved(class) }
 
   @pools[block.class.index].free(block.index)
 }
