@@ -23,10 +23,16 @@ TooManyBlocks is Shown {
 pub fn Plan.need<n>(self, class: Class<n>) -> u32 { @needs[class.index] }
 
 // Allocates nothing. As an alternative, this makes another plan optional.
-pub fn Plan.nothing<n>() -> Plan<n> { Plan { needs: [0; n] } }
+pub fn Plan.nothing<n>() -> Plan<n> {
+  claim every index in 0..n { result.needs[index] == 0 }
+
+  Plan { needs: [0; n] }
+}
 
 // Allocates one block.
 pub fn Plan.block<n>(class: Class<n>) -> Plan<n> {
+  claim every index in 0..n { result.needs[index] == Int(index == class.index) }
+
   var needs = [u32(0); n]
   needs[class.index] = 1
   Plan { needs }
@@ -34,12 +40,17 @@ pub fn Plan.block<n>(class: Class<n>) -> Plan<n> {
 
 // Follows all of the steps, one after another.
 pub fn Plan.sequence<n>(steps: [Plan<n>]) -> Plan<n> fails TooManyBlocks {
+  claim fails == any index in 0..n { total(steps, index) > u32.max_value() }
+  claim if succeeds {
+    every index in 0..n { result.needs[index] == total(steps, index) }
+  }
+
   var needs = [u32(0); n]
-  for step in steps {
-    for index in 0..n {
-      needs[index] = needs[index].checked_add(step.needs[index])
-        else fail TooManyBlocks { class_index: index }
-    }
+  for index in 0..n {
+    invariant every done in 0..index { needs[done] == total(steps, done) }
+
+    needs[index] = u32.of(steps.sum(step => i128(step.needs[index])))
+      else fail TooManyBlocks { class_index: index }
   }
 
   Plan { needs }
@@ -47,6 +58,14 @@ pub fn Plan.sequence<n>(steps: [Plan<n>]) -> Plan<n> fails TooManyBlocks {
 
 // Follows any one of the options.
 pub fn Plan.alternatives<n>(options: [Plan<n>]) -> Plan<n> {
+  claim every index in 0..n {
+    every option in options { option.needs[index] <= result.needs[index] }
+  }
+
+  claim every index in 0..n {
+    result.needs[index] == 0 or any option in options { option.needs[index] == result.needs[index] }
+  }
+
   var needs = [u32(0); n]
   for option in options {
     for index in 0..n { needs[index] = max(needs[index], option.needs[index]) }
@@ -57,6 +76,11 @@ pub fn Plan.alternatives<n>(options: [Plan<n>]) -> Plan<n> {
 
 // Follows the body from zero to at_most times, and may take another path through it each time.
 pub fn Plan.repeat<n>(at_most: Size, body: Plan<n>) -> Plan<n> fails TooManyBlocks {
+  claim fails == any index in 0..n { at_most * body.needs[index] > u32.max_value() }
+  claim if succeeds {
+    every index in 0..n { result.needs[index] == at_most * body.needs[index] }
+  }
+
   var needs = [u32(0); n]
   for index in 0..n {
     needs[index] = u32.of(i128(at_most) * body.needs[index])
@@ -64,4 +88,8 @@ pub fn Plan.repeat<n>(at_most: Size, body: Plan<n>) -> Plan<n> fails TooManyBloc
   }
 
   Plan { needs }
+}
+
+pub spec fn total<n>(plans: [Plan<n>], index: Int) -> Int {
+  plans.sum(plan => Int(plan.needs.get(index) else 0))
 }
