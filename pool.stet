@@ -51,7 +51,11 @@ pub fn Pool.new(block_size: Size, block_count: u32) -> Pool {
 }
 
 // How many blocks are free, and promised to nobody.
-pub fn Pool.available(self) -> u32 { @free_count - @reserved }
+pub fn Pool.available(self) -> u32 {
+  claim result == @generations.count(generation => generation % 2 == 0) - @reserved
+
+  @free_count - @reserved
+}
 
 pub fn Pool.reserve(edit self, count: u32) {
   require count <= @available()

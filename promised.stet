@@ -41,6 +41,7 @@ Block is Equal
 // The right to draw the blocks that were set aside for a plan. It can't be copied or dropped, so a
 // program that would spend it twice or forget to close it doesn't compile.
 pub unique type Ticket<n> { heap: HeapId, reserved: [u32; n], remaining: [u32; n] } must finish
+  claim every index in 0..n { @remaining[index] <= @reserved[index] }
 
 // Why a reservation was refused. If several classes were short, this is the first of them.
 pub data Shortage { class_index: Size, needed: u32, available: u32 }
@@ -89,7 +90,10 @@ pub fn BlockHeap.reserved<n>(self, class: Class<n>) -> u32 { @pools[class.index]
 pub fn BlockHeap.reserve<n>(edit self, plan: Plan<n>) -> Ticket<n> fails Shortage {
   claim fails == any index in 0..n { plan.needs[index] > (old @pools)[index].available() }
   claim if fails { identical(self, old self) }
-  claim if succeeds { @issued(result) and result.remaining == plan.needs }
+  claim if succeeds {
+    @issued(result) and result.reserved == plan.needs and result.remaining == plan.needs
+  }
+
   claim if succeeds {
     every index in 0..n {
       @pools[index].is_rebooked((old @pools)[index], plan.needs[index])
@@ -98,6 +102,7 @@ pub fn BlockHeap.reserve<n>(edit self, plan: Plan<n>) -> Ticket<n> fails Shortag
 
   claim @id == old @id
   claim never panics
+  claim never allocates
 
   for index, needed in plan.needs {
     available = @pools[index].available()
@@ -125,11 +130,12 @@ pub fn Ticket.left<n>(self, class: Class<n>) -> u32 { @remaining[class.index] }
 
 // Returns one of a ticket's blocks, in constant time. Its bytes aren't cleared. It panics if the
 // ticket has none left in that class, which means that the caller didn't follow its plan.
-pub fn BlockHeap.draw<n>(edit self, edit ticket: Ticket<n>, class: Class<n>) -> Block<n> {
+pub inline fn BlockHeap.draw<n>(edit self, edit ticket: Ticket<n>, class: Class<n>) -> Block<n> {
   require @issued(ticket), ticket.left(class) > 0
 
   claim never allocates
   claim cost.steps() <= 1
+  claim ticket.reserved == (old ticket).reserved
   claim result.class == class and @has(result) and not (old self).has(result)
   claim every block: Block<n> { block == result or @has(block) == (old self).has(block) }
   claim every other: Class<n> {
@@ -144,17 +150,24 @@ pub fn BlockHeap.draw<n>(edit self, edit ticket: Ticket<n>, class: Class<n>) -> 
 }
 
 // Like draw, but returns none if the ticket has no block left in that class.
-pub fn BlockHeap.try_draw<n>(edit self, edit ticket: Ticket<n>, class: Class<n>) -> Block<n>? {
+pub inline fn BlockHeap.try_draw<n>(
+  edit self,
+  edit ticket: Ticket<n>,
+  class: Class<n>,
+) -> Block<n>? {
   require @issued(ticket)
+
+  claim (result is none) == ((old ticket).left(class) == 0)
 
   if ticket.left(class) > 0 { @draw(edit ticket, class) } else { none }
 }
 
 // Gives back the blocks that a ticket didn't draw, and reports how many those were. The ones that
 // it drew stay in use until they're freed.
-pub fn BlockHeap.close<n>(edit self, take ticket: Ticket<n>) -> ignorable Report<n> {
+pub inline fn BlockHeap.close<n>(edit self, take ticket: Ticket<n>) -> ignorable Report<n> {
   require @issued(ticket)
 
+  claim never allocates
   claim every index in 0..n {
     @pools[index].is_rebooked((old @pools)[index], -Int((old ticket).remaining[index]))
   }
@@ -187,6 +200,7 @@ pub fn BlockHeap.close<n>(edit self, take ticket: Ticket<n>) -> ignorable Report
 // Returns a block without a ticket, or none if the class has none available. It never takes a
 // promised block. The bytes aren't cleared.
 pub fn BlockHeap.allocate<n>(edit self, class: Class<n>) -> Block<n>? {
+  claim never allocates
   claim (result is none) == ((old self).available(class) == 0)
   claim if result is some(block) {
     block.class == class and @has(block) and not (old self).has(block)
@@ -211,6 +225,7 @@ pub fn BlockHeap.has<n>(self, block: Block<n>) -> Bool {
 pub fn BlockHeap.free<n>(edit self, block: Block<n>) {
   require @has(block)
 
+  claim never allocates
   claim not @has(block) and @available(block.class) == (old self).available(block.class) + 1
   claim every other: Block<n> { other == block or @has(other) == (old self).has(other) }
   claim every class: Class<n> { @reserved(class) == (old self).reserved(class) }
