@@ -47,8 +47,6 @@ pub fn Plan.sequence<n>(steps: [Plan<n>]) -> Plan<n> fails TooManyBlocks {
 
   var needs = [u32(0); n]
   for index in 0..n {
-    invariant every done in 0..index { needs[done] == total(steps, done) }
-
     needs[index] = u32.of(steps.sum(step => i128(step.needs[index])))
       else fail TooManyBlocks { class_index: index }
   }
@@ -90,6 +88,6 @@ pub fn Plan.repeat<n>(at_most: Size, body: Plan<n>) -> Plan<n> fails TooManyBloc
   Plan { needs }
 }
 
-pub spec fn total<n>(plans: [Plan<n>], index: Int) -> Int {
+spec fn total<n>(plans: [Plan<n>], index: Int) -> Int {
   plans.sum(plan => Int(plan.needs.get(index) else 0))
 }

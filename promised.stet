@@ -109,15 +109,7 @@ pub fn BlockHeap.reserve<n>(edit self, plan: Plan<n>) -> Ticket<n> fails Shortag
     if needed > available { fail Shortage { class_index: index, needed, available } }
   }
 
-  for index, needed in plan.needs {
-    invariant every done in 0..index {
-      @pools[done].is_rebooked((old @pools)[done], plan.needs[done])
-    }
-
-    invariant every rest in index..n { identical(@pools[rest], (old @pools)[rest]) }
-
-    @pools[index].reserve(needed)
-  }
+  for index, needed in plan.needs { @pools[index].reserve(needed) }
 
   Ticket { heap: @id, reserved: plan.needs, remaining: plan.needs }
 }
@@ -130,6 +122,8 @@ pub fn Ticket.left<n>(self, class: Class<n>) -> u32 { @remaining[class.index] }
 
 // Returns one of a ticket's blocks, in constant time. Its bytes aren't cleared. It panics if the
 // ticket has none left in that class, which means that the caller didn't follow its plan.
+//
+// The proofs in proved.stet need this, try_draw and close to be inline.
 pub inline fn BlockHeap.draw<n>(edit self, edit ticket: Ticket<n>, class: Class<n>) -> Block<n> {
   require @issued(ticket), ticket.left(class) > 0
 
@@ -178,15 +172,7 @@ pub inline fn BlockHeap.close<n>(edit self, take ticket: Ticket<n>) -> ignorable
   }
 
   Ticket { reserved, remaining, .. } = take ticket
-  for index, unused in remaining {
-    invariant every done in 0..index {
-      @pools[done].is_rebooked((old @pools)[done], -Int(remaining[done]))
-    }
-
-    invariant every rest in index..n { identical(@pools[rest], (old @pools)[rest]) }
-
-    @pools[index].unreserve(unused)
-  }
+  for index, unused in remaining { @pools[index].unreserve(unused) }
 
   Report {
     classes: arrays.filled_by(index => Usage {

@@ -1,7 +1,6 @@
 // This file is only here for its proofs, and the package's users can't import it. It states the
 // package's promise from a description all the way to the last draw, using the real calls.
 
-import ./plan { total }
 import ./pool { Pool }
 import ./promised { Block, BlockHeap, Class, Plan, Ticket }
 
@@ -50,33 +49,9 @@ pub fn to_plan(description: Description) -> Plan<3> {
 
   match description {
     :block(class) => Plan.block(class)
-    :sequence(parts) => {
-      plans = to_plans(parts)
-      plan = Plan.sequence(plans)
-      prove every path: Path {
-        every class: Class<3> {
-          if allows(description, path) { drawn(path, class) <= plan.need(class) }
-        }
-      } by {
-        if path is :steps(steps) { steps_fit(steps, plans, class) }
-      }
-
-      plan
-    }
+    :sequence(parts) => Plan.sequence(to_plans(parts))
     :alternatives(options) => Plan.alternatives(to_plans(options))
-    :repeat(at_most, body) => {
-      pass = to_plan(body)
-      plan = Plan.repeat(at_most, pass)
-      prove every path: Path {
-        every class: Class<3> {
-          if allows(description, path) { drawn(path, class) <= plan.need(class) }
-        }
-      } by {
-        if path is :steps(steps) { passes_fit(steps, at_most, pass.need(class), class) }
-      }
-
-      plan
-    }
+    :repeat(at_most, body) => Plan.repeat(at_most, to_plan(body))
   }
 }
 
@@ -86,30 +61,12 @@ fn to_plans(parts: [Description]) -> List<Plan<3>> {
   }
 
   var plans = List<Plan<3>>()
-  for done, part in parts {
-    invariant plans.size == done and every at in 0..done { covers(plans[at], parts[at]) }
-
-    plans.push(to_plan(part))
-  }
+  for part in parts { plans.push(to_plan(part)) }
 
   plans
 }
 
-proof fn steps_fit(steps: [Path], plans: [Plan<3>], class: Class<3>) {
-  claim if steps.size == plans.size
-      and every at in 0..steps.size { drawn(steps[at], class) <= plans[at].need(class) } {
-    steps.sum(step => drawn(step, class)) <= total(plans, class.index)
-  }
-}
-
-proof fn passes_fit(steps: [Path], at_most: Int, need: Int, class: Class<3>) {
-  claim if need >= 0
-      and steps.size <= at_most
-      and every step in steps { drawn(step, class) <= need } {
-    steps.sum(step => drawn(step, class)) <= at_most * need
-  }
-}
-
+// The prover only applies a fact about every class to the ones that a step names.
 const all_classes = [Class<3>.at(0), Class<3>.at(1), Class<3>.at(2)]
 
 // What any other caller can do to the heap. A Size picks one of their open tickets.
@@ -198,7 +155,6 @@ fn act(edit heap: BlockHeap<3>, edit tickets: List<Ticket<3>>, action: Action) {
     :reserve(plan) => tickets.push(heap.reserve(plan) catch _ { return })
     :draw(at, class) => if at < tickets.size { _ = heap.try_draw(edit tickets[at], class) }
     :close(at) => if at < tickets.size {
-      prove every class: Class<3> { tickets[at].left(class) <= heap.reserved(class) }
       prove every class in all_classes { tickets[at].left(class) <= heap.reserved(class) }
 
       heap.close(tickets.remove(at))
