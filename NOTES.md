@@ -12,3 +12,12 @@
 4. Nobody else is given a block, or any of its bytes, until I free it.
 5. Closing my ticket gives back exactly what I didn't draw, and the report says how much that was.
 6. A draw takes constant time, and never asks the system for memory.
+
+## Other rules
+- A block that's freed goes back to the heap, and not to the ticket that drew it. So a plan counts every draw, even of a block that's freed again before the ticket is closed.
+- An empty sequence or an empty list of alternatives needs nothing, and even a full heap accepts it.
+- A plan that needs 2^32 or more blocks of a class fails as it's built, even if it would then have been repeated zero times.
+- A `Shortage` names the first class that was short.
+- Classes may be in any order, and may have the same size or no blocks. `class_for` goes by size alone and takes the first of a tie. A class that's short never borrows from a larger one.
+- A class or a plan is only positions and counts, so it works with any heap that has that many classes.
+- A heap that's too large for the machine stops the program in `BlockHeap.new`, as any other allocation would.
