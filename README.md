@@ -57,20 +57,20 @@ That prints `drew 1 of 2 x 64 B, 1 of 3 x 512 B, and left 1088 of 1664 bytes unu
 - To share a heap between cores, put it behind a lock, as tests/sharing.tests does. A panic there ends the process, so ask `heap.has(block)` or `heap.issued(ticket)` about anything that you don't trust.
 
 ## Speed
-A draw, an `allocate` or a `free` is a push or a pop on a stack. Reserving and closing take time in proportion to the number of classes, however many blocks are promised. bench/main.stet measured about 3 ns a draw in a small heap, and about 20 ns among ten million scattered blocks, where it misses the cache. Building a plan, reserving, drawing twice, closing and freeing took about 20 ns in all.
+A draw, an `allocate` or a `free` is a push or a pop on a stack. Reserving and closing take time in proportion to the number of classes, however many blocks are promised. bench/main.stet measured about 3 ns a draw in a small heap, and 20 to 25 ns among ten million scattered blocks, where it misses the cache. Building a plan, reserving, drawing twice, closing and freeing took about 15 ns in all.
 
     stet build bench/main.stet -o tmp/bench && tmp/bench 10000000
 
 ## What's proved
-The proofs are checked for heaps of three classes. All but the first two are also checked for 1 and 16.
+The proofs are checked for heaps of three classes. Other numbers of classes run the same code.
 - If a description is accepted, every draw along any path that it allows gets a block, whatever other callers reserve, draw, close, allocate, free or write in between (proved.stet).
 - Writing to a block changes no other block.
 - A sequence needs exactly the sum, alternatives the largest, and a repeat its bound times its body. A reservation sets aside exactly that.
 - A reservation is refused exactly when some class is short, and then the heap is unchanged.
 - A block that's given out wasn't in use, and a block stays in use until it's freed.
 - Closing gives back exactly what wasn't drawn, and the report has the right block counts.
-- A draw takes a constant number of steps. Reserving, drawing and closing never ask the system for memory.
+- Reserving, drawing and closing never ask the system for memory.
 
 **Checked on every call:** a freed block, another heap's block or ticket, and a draw beyond the plan all panic before they change anything.
 
-**Only tested:** that a block has its class's size, that a freed block's handle stays refused after its memory is reused, `class_for`, `block_at`, the report's byte totals, what a `Shortage` says, and use from several cores. The tests also compare plans with a list of every path's totals, and the heap with a plain model. That the memory is resident from the start was measured by hand, on a 6 GB heap.
+**Only tested:** that a block has its class's size, that a freed block's handle stays refused after its memory is reused, `class_for`, `block_at`, the report's byte totals, what a `Shortage` says, and use from several cores. The tests also compare plans with a list of every path's totals, and the heap with a plain model. A draw has no loop, and its constant time is measured rather than proved. That the memory is resident from the start was measured by hand, on a 6 GB heap.

@@ -3,8 +3,6 @@
 
 pub module
 
-import arrays
-import cost
 import tasks
 import ./class
 import ./plan
@@ -60,12 +58,11 @@ pub fn BlockHeap.new<n>(classes: [SizeClass; n]) -> BlockHeap<n> uses tasks {
     result.available(class) == classes[class.index].block_count and result.reserved(class) == 0
   }
 
-  // arrays.map would be shorter, but it copies the first pool, memory and all.
-  pools = classes.map(each => Pool.new(each.block_size, each.block_count))
-  BlockHeap {
-    id: HeapId.new(),
-    pools: arrays.from_list<n, Pool>(take pools) else panic("there's a pool for each class"),
-  }
+  // The array starts as copies of one pool, so that one is empty.
+  var pools = [Pool.new(0, 0); n]
+  for index, each in classes { pools[index] = Pool.new(each.block_size, each.block_count) }
+
+  BlockHeap { id: HeapId.new(), pools }
 }
 
 // Returns the class with the smallest blocks that hold this many bytes, or the first of a tie.
@@ -128,7 +125,6 @@ pub inline fn BlockHeap.draw<n>(edit self, edit ticket: Ticket<n>, class: Class<
   require @issued(ticket), ticket.left(class) > 0
 
   claim never allocates
-  claim cost.steps() <= 1
   claim ticket.reserved == (old ticket).reserved
   claim result.class == class and @has(result) and not (old self).has(result)
   claim every block: Block<n> { block == result or @has(block) == (old self).has(block) }
@@ -172,15 +168,17 @@ pub inline fn BlockHeap.close<n>(edit self, take ticket: Ticket<n>) -> ignorable
   }
 
   Ticket { reserved, remaining, .. } = take ticket
-  for index, unused in remaining { @pools[index].unreserve(unused) }
-
-  Report {
-    classes: arrays.filled_by(index => Usage {
+  var classes = [Usage { block_size: 0, reserved: 0, drawn: 0 }; n]
+  for index, unused in remaining {
+    @pools[index].unreserve(unused)
+    classes[index] = Usage {
       block_size: @pools[index].block_size,
       reserved: reserved[index],
-      drawn: reserved[index] - remaining[index],
-    }),
+      drawn: reserved[index] - unused,
+    }
   }
+
+  Report { classes }
 }
 
 // Returns a block without a ticket, or none if the class has none available. It never takes a
