@@ -1,0 +1,88 @@
+// Counts the steps that the test runner sees each call take. Unlike a time, that's the same on
+// every machine, so a single slow call among thousands is noticed. A bulk copy may count as one
+// step, and test/timing.stet looks for those.
+
+import promised { Block, BlockHeap, Class, Plan, SizeClass }
+import random
+import runtime
+
+fn steps_so_far() -> Int {
+  runtime.read(:test_steps) else panic("tests count their steps")
+}
+
+// The most steps that any one call took.
+data Steps { draw: Int = 0, try_draw: Int = 0, allocate: Int = 0, free: Int = 0 }
+
+type Call = draw | try_draw | allocate
+
+// Empties the last class by each call in turn, and frees its blocks in a scattered order each time.
+fn slowest_calls<n>(block_count: u32) -> Steps {
+  var classes = [SizeClass { block_size: 1, block_count: 1 }; n]
+  classes[n - 1].block_count = block_count
+  var heap = BlockHeap.new(classes), slowest = Steps {}, rng = random.new(1)
+  class = Class<n>.at(n - 1)
+  for call in [Call.draw, :try_draw, :allocate, :draw] {
+    promised = if call is :allocate { 0 } else { block_count }
+    var blocks = List<Block<n>>()
+    var ticket = heap.reserve(Plan.repeat(promised, Plan.block(class)))
+    for _ in 0..block_count {
+      start = steps_so_far()
+      block: Block<n>? = match call {
+        :draw => heap.draw(edit ticket, class)
+        :try_draw => heap.try_draw(edit ticket, class)
+        :allocate => heap.allocate(class)
+      }
+
+      taken = steps_so_far() - start
+      match call {
+        :draw => slowest.draw = max(slowest.draw, taken)
+        :try_draw => slowest.try_draw = max(slowest.try_draw, taken)
+        :allocate => slowest.allocate = max(slowest.allocate, taken)
+      }
+
+      blocks.push(block else panic("the class has a block left"))
+    }
+
+    heap.close(take ticket)
+    rng.shuffle(edit blocks)
+    for block in blocks {
+      start = steps_so_far()
+      heap.free(block)
+      slowest.free = max(slowest.free, steps_so_far() - start)
+    }
+  }
+
+  slowest
+}
+
+test "no draw, allocate or free takes more steps than in a heap of one block" {
+  set_time_limit(120s)
+  expect slowest_calls<1>(each(2, 100, 2000, 50_000)) == slowest_calls<1>(1)
+}
+
+test "no draw, allocate or free takes more steps in a heap of many classes" {
+  expect slowest_calls<100>(10) == slowest_calls<1>(1)
+}
+
+fn steps_to_reserve_and_close(block_count: u32) -> Int {
+  var heap = BlockHeap.new([SizeClass { block_size: 1, block_count }])
+  start = steps_so_far()
+  ticket = heap.reserve(Plan.repeat(block_count, Plan.block(Class<1>.at(0))))
+  heap.close(take ticket)
+  steps_so_far() - start
+}
+
+test "reserving and closing take the same steps, however many blocks are promised" {
+  expect steps_to_reserve_and_close(each(2, 2000, 50_000)) == steps_to_reserve_and_close(1)
+}
+
+fn steps_to_scan(size: Size) -> Int {
+  numbers = List.filled(size, 1)
+  start = steps_so_far()
+  expect numbers.find_where(number => number == 0) is none
+  steps_so_far() - start
+}
+
+test "a scan shows in the count, so the other tests here would see one" {
+  expect steps_to_scan(100) >= steps_to_scan(1) + 99
+}
