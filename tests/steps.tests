@@ -1,6 +1,5 @@
 // Counts the steps that the test runner sees each call take. Unlike a time, that's the same on
-// every machine, so a single slow call among thousands is noticed. A bulk copy may count as one
-// step, and test/timing.stet looks for those.
+// every machine, so a single slow call among thousands is noticed.
 
 import promised { Block, BlockHeap, Class, Plan, SizeClass }
 import random
