@@ -41,6 +41,9 @@ pub fn Pool.new(block_size: Size, block_count: u32) -> Pool {
   claim result.available() == block_count and result.reserved == 0
   claim every index: u32 { result.generation_in_use(index) is none }
 
+  // No page is left as zeros. test/resident.stet checks that this makes them resident.
+  claim result.memory.all(byte => byte != 0) and result.generations.all(each => each != 0)
+
   Pool {
     block_size,
     memory: List.filled(block_size * block_count, fresh_byte),
