@@ -1,4 +1,4 @@
-import promised { BlockHeap, Class, Plan, SizeClass, Ticket }
+import promised { BlockHeap, Class, Plan, Shortage, SizeClass, Ticket }
 
 pub const small = Class<3>.at(0)
 pub const medium = Class<3>.at(1)
@@ -28,4 +28,11 @@ pub fn plan_for(smalls: Size, mediums: Size, larges: Size) -> Plan<3> {
 
 pub fn must_reserve(edit heap: BlockHeap<3>, plan: Plan<3>) -> Ticket<3> {
   heap.reserve(plan) catch shortage { panic("{shortage}") }
+}
+
+// Why the heap refuses a plan. If it accepts it, the ticket is closed again.
+pub fn refusal<n>(edit heap: BlockHeap<n>, plan: Plan<n>) -> Shortage? {
+  ticket = heap.reserve(plan) catch shortage { return shortage }
+  heap.close(take ticket)
+  none
 }

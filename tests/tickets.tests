@@ -1,8 +1,8 @@
-import promised { BlockHeap, Plan, Shortage }
+import promised { Plan, Shortage }
 import runtime
 import sim
 import tasks
-import ./helpers { availability, heap_with, large, medium, must_reserve, plan_for, small }
+import ./helpers { availability, heap_with, large, medium, must_reserve, plan_for, refusal, small }
 
 test "a ticket gets its blocks after others have taken all the rest" {
   var heap = heap_with(5, 1, 0)
@@ -16,12 +16,6 @@ test "a ticket gets its blocks after others have taken all the rest" {
   for class in [small, medium, small] { expect heap.has(heap.draw(edit ticket, class)) }
   heap.close(take ticket)
   expect availability(heap) == [0, 0, 0]
-}
-
-fn refusal(edit heap: BlockHeap<3>, plan: Plan<3>) -> Shortage? {
-  ticket = heap.reserve(plan) catch shortage { return shortage }
-  heap.close(take ticket)
-  none
 }
 
 test "a refusal in the last class leaves the earlier ones alone" {
