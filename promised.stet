@@ -125,9 +125,9 @@ pub inline fn BlockHeap.draw<n>(edit self, edit ticket: Ticket<n>, class: Class<
   require @issued(ticket), ticket.left(class) > 0
 
   claim never allocates
-  claim ticket.reserved == (old ticket).reserved
+  claim @issued(ticket) and ticket.reserved == (old ticket).reserved
   claim result.class == class and @has(result) and not (old self).has(result)
-  claim every block: Block<n> { block == result or @has(block) == (old self).has(block) }
+  claim @differs_only_in(old self, result)
   claim every other: Class<n> {
     ticket.left(other) == (old ticket).left(other) - Int(other == class)
       and @reserved(other) == (old self).reserved(other) - Int(other == class)
@@ -147,7 +147,23 @@ pub inline fn BlockHeap.try_draw<n>(
 ) -> Block<n>? {
   require @issued(ticket)
 
+  claim never allocates
   claim (result is none) == ((old ticket).left(class) == 0)
+  claim if result is none { identical(self, old self) and identical(ticket, old ticket) }
+  claim @issued(ticket) and ticket.reserved == (old ticket).reserved
+  claim if result is some(block) {
+    block.class == class
+      and @has(block)
+      and not (old self).has(block)
+      and @differs_only_in(old self, block)
+  }
+
+  claim every other: Class<n> {
+    taken = Int(result is not none and other == class)
+    ticket.left(other) == (old ticket).left(other) - taken
+      and @reserved(other) == (old self).reserved(other) - taken
+      and @available(other) == (old self).available(other)
+  }
 
   if ticket.left(class) > 0 { @draw(edit ticket, class) } else { none }
 }
@@ -186,12 +202,18 @@ pub inline fn BlockHeap.close<n>(edit self, take ticket: Ticket<n>) -> ignorable
 pub fn BlockHeap.allocate<n>(edit self, class: Class<n>) -> Block<n>? {
   claim never allocates
   claim (result is none) == ((old self).available(class) == 0)
+  claim if result is none { identical(self, old self) }
   claim if result is some(block) {
-    block.class == class and @has(block) and not (old self).has(block)
+    block.class == class
+      and @has(block)
+      and not (old self).has(block)
+      and @differs_only_in(old self, block)
   }
 
-  claim every block: Block<n> { block == result or @has(block) == (old self).has(block) }
-  claim every other: Class<n> { @reserved(other) == (old self).reserved(other) }
+  claim every other: Class<n> {
+    @available(other) == (old self).available(other) - Int(result is not none and other == class)
+      and @reserved(other) == (old self).reserved(other)
+  }
 
   edit pool = @pools[class.index]
   if pool.available() == 0 { return none }
@@ -210,9 +232,11 @@ pub fn BlockHeap.free<n>(edit self, block: Block<n>) {
   require @has(block)
 
   claim never allocates
-  claim not @has(block) and @available(block.class) == (old self).available(block.class) + 1
-  claim every other: Block<n> { other == block or @has(other) == (old self).has(other) }
-  claim every class: Class<n> { @reserved(class) == (old self).reserved(class) }
+  claim not @has(block) and @differs_only_in(old self, block)
+  claim every class: Class<n> {
+    @available(class) == (old self).available(class) + Int(class == block.class)
+      and @reserved(class) == (old self).reserved(class)
+  }
 
   @pools[block.class.index].free(block.index)
 }
@@ -229,4 +253,13 @@ pub fn BlockHeap.bytes<n>(self, block: Block<n>) -> edit [u8] {
 // block was freed and given to someone else.
 pub fn BlockHeap.block_at<n>(self, class: Class<n>, index: u32) -> Block<n>? {
   Block { class, index, generation: try @pools[class.index].generation_in_use(index), heap: @id }
+}
+
+// Whether every other block is in use just if it was before, and still has the same bytes.
+pub spec fn BlockHeap.differs_only_in<n>(self, before: BlockHeap<n>, block: Block<n>) -> Bool {
+  every other: Block<n> {
+    other == block
+      or (@has(other) == before.has(other)
+        and (not @has(other) or @bytes(other) == before.bytes(other)))
+  }
 }
