@@ -1,20 +1,22 @@
 // This file is only here for its proofs, and the package's users can't import it. It states the
 // package's promise from a description all the way to the last draw, using the real calls.
+//
+// A proof covers just the numbers of classes that it's checked at, which `at_each_size` chooses.
 
 import ./pool { Pool }
-import ./promised { Block, BlockHeap, Class, Plan, Ticket }
+import ./promised { Block, BlockHeap, Class, Plan, SizeClass, Ticket }
 
 // A description as a caller thinks of it.
-pub type Description =
-  | block(Class<3>)
-  | sequence(List<Description>)
-  | alternatives(List<Description>)
-  | repeat(Size, Description)
+pub type Description<n> =
+  | block(Class<n>)
+  | sequence(List<Description<n>>)
+  | alternatives(List<Description<n>>)
+  | repeat(Size, Description<n>)
 
 // What an operation really did.
-pub spec type Path = block(Class<3>) | steps(List<Path>)
+pub spec type Path<n> = block(Class<n>) | steps(List<Path<n>>)
 
-pub spec fn allows(description: Description, path: Path) -> Bool {
+pub spec fn allows<n>(description: Description<n>, path: Path<n>) -> Bool {
   match description {
     :block(class) => path is :block(drawn) and drawn == class
     :sequence(parts) => path is :steps(steps)
@@ -27,23 +29,23 @@ pub spec fn allows(description: Description, path: Path) -> Bool {
   }
 }
 
-pub spec fn drawn(path: Path, class: Class<3>) -> Int {
+pub spec fn drawn<n>(path: Path<n>, class: Class<n>) -> Int {
   match path {
     :block(used) => Int(used == class)
     :steps(steps) => steps.sum(step => drawn(step, class))
   }
 }
 
-pub spec fn covers(plan: Plan<3>, description: Description) -> Bool {
-  every path: Path {
-    every class: Class<3> {
+pub spec fn covers<n>(plan: Plan<n>, description: Description<n>) -> Bool {
+  every path: Path<n> {
+    every class: Class<n> {
       if allows(description, path) { drawn(path, class) <= plan.need(class) }
     }
   }
 }
 
 // No path that a description allows draws more than its plan needs.
-pub fn to_plan(description: Description) -> Plan<3> {
+pub fn to_plan<n>(description: Description<n>) -> Plan<n> {
   claim if succeeds { covers(result, description) }
   claim terminates
 
@@ -55,60 +57,63 @@ pub fn to_plan(description: Description) -> Plan<3> {
   }
 }
 
-fn to_plans(parts: [Description]) -> List<Plan<3>> {
+fn to_plans<n>(parts: [Description<n>]) -> List<Plan<n>> {
   claim if succeeds {
     result.size == parts.size and every at, part in parts { covers(result[at], part) }
   }
 
-  var plans = List<Plan<3>>()
+  var plans = List<Plan<n>>()
   for part in parts { plans.push(to_plan(part)) }
 
   plans
 }
 
-// The prover only applies a fact about every class to the ones that a step names.
-const all_classes = [Class<3>.at(0), Class<3>.at(1), Class<3>.at(2)]
-
 // What any other caller can do to the heap. A Size picks one of their open tickets.
-pub type Action =
-  | reserve(Plan<3>)
-  | draw(Size, Class<3>)
+pub type Action<n> =
+  | reserve(Plan<n>)
+  | draw(Size, Class<n>)
   | close(Size)
-  | allocate(Class<3>)
-  | free(Block<3>)
-  | overwrite(Block<3>, u8)
+  | allocate(Class<n>)
+  | free(Block<n>)
+  | overwrite(Block<n>, u8)
 
-pub type Turn = mine(Class<3>) | theirs(Action)
+pub type Turn<n> = mine(Class<n>) | theirs(Action<n>)
 
-pub spec fn my_draws(turns: [Turn], class: Class<3>) -> Int {
+pub spec fn my_draws<n>(turns: [Turn<n>], class: Class<n>) -> Int {
   turns.count(turn => turn is :mine(wanted) and wanted == class)
 }
 
-pub spec fn owed(tickets: [Ticket<3>], class: Class<3>) -> Int {
+pub spec fn owed<n>(tickets: [Ticket<n>], class: Class<n>) -> Int {
   claim result >= 0 and every ticket in tickets { ticket.left(class) <= result }
 
   tickets.sum(ticket => Int(ticket.left(class)))
 }
 
 // Whether the heap holds blocks for these tickets.
-pub spec fn backs(heap: BlockHeap<3>, tickets: [Ticket<3>]) -> Bool {
+pub spec fn backs<n>(heap: BlockHeap<n>, tickets: [Ticket<n>]) -> Bool {
   (every ticket in tickets { heap.issued(ticket) })
-    and every class: Class<3> { heap.reserved(class) == owed(tickets, class) }
+    and every class: Class<n> { heap.reserved(class) == owed(tickets, class) }
+}
+
+// The prover only applies a fact about every class to the ones that a step names. Steps use this to
+// name them by position, which is how close goes through them.
+spec fn holds<n>(heap: BlockHeap<n>, ticket: Ticket<n>, class: Class<n>) -> Bool {
+  ticket.left(class) <= heap.reserved(class)
 }
 
 // The promise. If a description is accepted, every draw along a path that it allows gets a block,
 // whatever other callers do in between. The heap ends up owing just what the others are owed.
-pub fn follow(
-  edit heap: BlockHeap<3>,
-  edit others: List<Ticket<3>>,
-  plan: Plan<3>,
-  description: ProofOnly<Description>,
-  path: ProofOnly<Path>,
-  turns: [Turn],
+pub fn follow<n>(
+  edit heap: BlockHeap<n>,
+  edit others: List<Ticket<n>>,
+  plan: Plan<n>,
+  description: ProofOnly<Description<n>>,
+  path: ProofOnly<Path<n>>,
+  turns: [Turn<n>],
 ) {
   proved require backs(heap, others)
   proved require covers(plan, description) and allows(description, path)
-  proved require every class: Class<3> { my_draws(turns, class) <= drawn(path, class) }
+  proved require every class: Class<n> { my_draws(turns, class) <= drawn(path, class) }
 
   // Freeing panics if one block has been reused 2^63 times.
   claim never panics except [Pool.free]
@@ -117,11 +122,11 @@ pub fn follow(
   var ticket = heap.reserve(plan) catch _ { return }
   for done, turn in turns {
     invariant heap.issued(ticket) and every other in others { heap.issued(other) }
-    invariant every class: Class<3> {
+    invariant every class: Class<n> {
       heap.reserved(class) == owed(others, class) + ticket.left(class)
     }
 
-    invariant every class: Class<3> { my_draws(turns[done..], class) <= ticket.left(class) }
+    invariant every class: Class<n> { my_draws(turns[done..], class) <= ticket.left(class) }
 
     match turn {
       :mine(class) => {
@@ -132,21 +137,21 @@ pub fn follow(
     }
   }
 
-  prove every class: Class<3> { ticket.left(class) <= heap.reserved(class) }
-  prove every class in all_classes { ticket.left(class) <= heap.reserved(class) }
+  prove every class: Class<n> { holds(heap, ticket, class) }
+  prove every index in 0..n { holds(heap, ticket, Class<n>.at(index)) }
 
   heap.close(take ticket)
 }
 
 // A call that would break its `require` is left out, since it panics before it changes anything.
-fn act(edit heap: BlockHeap<3>, edit tickets: List<Ticket<3>>, action: Action) {
+fn act<n>(edit heap: BlockHeap<n>, edit tickets: List<Ticket<n>>, action: Action<n>) {
   proved require every ticket in tickets { heap.issued(ticket) }
-  proved require every class: Class<3> { owed(tickets, class) <= heap.reserved(class) }
+  proved require every class: Class<n> { owed(tickets, class) <= heap.reserved(class) }
 
   claim never panics except [Pool.free]
   claim every ticket in tickets { heap.issued(ticket) }
-  claim every ticket: Ticket<3> { heap.issued(ticket) == (old heap).issued(ticket) }
-  claim every class: Class<3> {
+  claim every ticket: Ticket<n> { heap.issued(ticket) == (old heap).issued(ticket) }
+  claim every class: Class<n> {
     heap.reserved(class) - owed(tickets, class)
       == (old heap).reserved(class) - owed(old tickets, class)
   }
@@ -155,7 +160,8 @@ fn act(edit heap: BlockHeap<3>, edit tickets: List<Ticket<3>>, action: Action) {
     :reserve(plan) => tickets.push(heap.reserve(plan) catch _ { return })
     :draw(at, class) => if at < tickets.size { _ = heap.try_draw(edit tickets[at], class) }
     :close(at) => if at < tickets.size {
-      prove every class in all_classes { tickets[at].left(class) <= heap.reserved(class) }
+      prove every class: Class<n> { holds(heap, tickets[at], class) }
+      prove every index in 0..n { holds(heap, tickets[at], Class<n>.at(index)) }
 
       heap.close(tickets.remove(at))
     }
@@ -166,11 +172,54 @@ fn act(edit heap: BlockHeap<3>, edit tickets: List<Ticket<3>>, action: Action) {
 }
 
 // Writing to a block changes none of another block's bytes.
-pub fn overwrite(edit heap: BlockHeap<3>, block: Block<3>, other: Block<3>, at: Size, byte: u8) {
+pub fn overwrite<n>(edit heap: BlockHeap<n>, block: Block<n>, other: Block<n>, at: Size, byte: u8) {
   require heap.has(block), heap.has(other), block != other
 
   claim heap.bytes(block)[at] == byte
   claim heap.has(other) and heap.bytes(other) == (old heap).bytes(other)
 
   heap.bytes(block)[at] = byte
+}
+
+// A heap's life: it's made, others use it, and then I take a path that my description allows.
+pub type Story<n> {
+  classes: [SizeClass; n],
+  earlier: List<Action<n>>,
+  description: Description<n>,
+  path: ProofOnly<Path<n>>,
+  turns: List<Turn<n>>,
+}
+  claim allows(@description, @path)
+  claim every class: Class<n> { my_draws(@turns, class) <= drawn(@path, class) }
+
+// Shows that a real heap and a real plan meet what `follow` requires.
+fn from_the_start<n>(story: Story<n>) {
+  plan = to_plan(story.description)
+  var heap = BlockHeap.new(story.classes), others = List<Ticket<n>>()
+  for action in story.earlier {
+    invariant backs(heap, others)
+
+    act(edit heap, edit others, action)
+  }
+
+  follow(edit heap, edit others, plan, proof_only(story.description), story.path, story.turns)
+  while others.pop() is some(ticket) { heap.close(take ticket) }
+  others.drop_empty()
+}
+
+// Calls each generic function that has claims, since only those that are called are proved.
+fn call_everything<n>(story: Story<n>) {
+  from_the_start(story)
+  _ = Plan<n>.nothing()
+
+  var heap = BlockHeap.new(story.classes)
+  block = heap.allocate(Class<n>.at(0)) else return
+  other = heap.allocate(Class<n>.at(0)) else return
+  overwrite(edit heap, block, other, 0, 0)
+}
+
+pub fn at_each_size(one: Story<1>, few: Story<3>, many: Story<100>) {
+  call_everything(one)
+  call_everything(few)
+  call_everything(many)
 }
