@@ -93,14 +93,18 @@ pub fn Pool.draw(edit self) -> (u32, u64) {
 pub fn Pool.free(edit self, index: u32) {
   require @generation_in_use(index) is not none
 
+  claim never panics except [worn_out]
   claim @reserved == old @reserved and @available() == (old self).available() + 1
   claim @generation_in_use(index) is none
   claim @differs_only_in(old self, index)
 
-  @generations[index] += 1
+  @generations[index] = @generations[index].checked_add(1) else worn_out()
   @free_stack[@free_count] = index
   @free_count += 1
 }
+
+// This has a name so that claims can allow this one panic, and no other.
+pub fn worn_out() -> never { panic("one block has been reused 2^63 times") }
 
 // Returns none if the block is free, or if there's no such block.
 pub fn Pool.generation_in_use(self, index: u32) -> u64? {

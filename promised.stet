@@ -121,6 +121,9 @@ pub fn BlockHeap.issued<n>(self, ticket: Ticket<n>) -> Bool { ticket.heap == @id
 // How many more blocks of a class the ticket can draw.
 pub fn Ticket.left<n>(self, class: Class<n>) -> u32 { @remaining[class.index] }
 
+// How many blocks of a class the ticket could draw at first.
+pub spec fn Ticket.promised<n>(self, class: Class<n>) -> u32 { @reserved[class.index] }
+
 // Returns one of a ticket's blocks, in constant time. Its bytes aren't cleared. It panics if the
 // ticket has none left in that class, which means that the caller didn't follow its plan.
 //

@@ -3,8 +3,8 @@
 //
 // A proof covers just the numbers of classes that it's checked at, which `at_each_size` chooses.
 
-import ./pool { Pool }
-import ./promised { Block, BlockHeap, Class, Plan, SizeClass, Ticket }
+import ./pool { worn_out }
+import ./promised { Block, BlockHeap, Class, Plan, Report, SizeClass, Ticket }
 
 // A description as a caller thinks of it.
 pub type Description<n> =
@@ -110,16 +110,26 @@ pub fn follow<n>(
   description: ProofOnly<Description<n>>,
   path: ProofOnly<Path<n>>,
   turns: [Turn<n>],
-) {
+) -> Report<n>? {
   proved require backs(heap, others)
   proved require covers(plan, description) and allows(description, path)
   proved require every class: Class<n> { my_draws(turns, class) <= drawn(path, class) }
 
-  // Freeing panics if one block has been reused 2^63 times.
-  claim never panics except [Pool.free]
+  claim never panics except [worn_out]
   claim backs(heap, others)
 
-  var ticket = heap.reserve(plan) catch _ { return }
+  // It's only refused if a class is short. Otherwise the report counts each of my draws.
+  claim (result is none)
+    == any index in 0..n { plan.needs[index] > (old heap).available(Class<n>.at(index)) }
+
+  claim if result is some(report) {
+    every class: Class<n> {
+      report.usage(class).reserved == plan.need(class)
+        and report.usage(class).drawn == my_draws(turns, class)
+    }
+  }
+
+  var ticket = heap.reserve(plan) catch _ { return none }
   for done, turn in turns {
     invariant heap.issued(ticket) and every other in others { heap.issued(other) }
     invariant every class: Class<n> {
@@ -127,6 +137,10 @@ pub fn follow<n>(
     }
 
     invariant every class: Class<n> { my_draws(turns[done..], class) <= ticket.left(class) }
+    invariant every class: Class<n> {
+      ticket.promised(class) == plan.need(class)
+        and ticket.left(class) == plan.need(class) - my_draws(turns[..done], class)
+    }
 
     match turn {
       :mine(class) => {
@@ -148,7 +162,7 @@ fn act<n>(edit heap: BlockHeap<n>, edit tickets: List<Ticket<n>>, action: Action
   proved require every ticket in tickets { heap.issued(ticket) }
   proved require every class: Class<n> { owed(tickets, class) <= heap.reserved(class) }
 
-  claim never panics except [Pool.free]
+  claim never panics except [worn_out]
   claim every ticket in tickets { heap.issued(ticket) }
   claim every ticket: Ticket<n> { heap.issued(ticket) == (old heap).issued(ticket) }
   claim every class: Class<n> {
@@ -202,7 +216,7 @@ fn from_the_start<n>(story: Story<n>) {
     act(edit heap, edit others, action)
   }
 
-  follow(edit heap, edit others, plan, proof_only(story.description), story.path, story.turns)
+  _ = follow(edit heap, edit others, plan, proof_only(story.description), story.path, story.turns)
   while others.pop() is some(ticket) { heap.close(take ticket) }
   others.drop_empty()
 }
