@@ -117,6 +117,11 @@ pub fn Pool.bytes(self, index: u32) -> edit [u8] {
   @memory[start..start + @block_size]
 }
 
+// Whether a block has moved on from this generation.
+pub spec fn Pool.is_past(self, index: u32, generation: u64) -> Bool {
+  @generations.get(index) is some(current) and current > generation
+}
+
 // Whether all of the bytes are as they were, and so is every block but this one.
 pub spec fn Pool.differs_only_in(self, before: Pool, index: u32) -> Bool {
   @block_size == before.block_size and @memory == before.memory and every other: u32 {

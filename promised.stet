@@ -20,6 +20,7 @@ pub data SizeClass { block_size: Size, block_count: u32 }
 
 // A heap with n size classes. It can't be copied, since its blocks would then belong to two heaps.
 pub unique type BlockHeap<n> { id: HeapId, pools: [Pool; n] } where n > 0
+  claim every method except [bytes] { @can_follow(old self) }
 
 // Nothing waits on this key. It's used because no two are ever the same.
 type HeapId = tasks.Notify
@@ -97,7 +98,6 @@ pub fn BlockHeap.reserve<n>(edit self, plan: Plan<n>) -> Ticket<n> fails Shortag
     }
   }
 
-  claim @id == old @id
   claim never panics
   claim never allocates
 
@@ -234,12 +234,17 @@ pub fn BlockHeap.has<n>(self, block: Block<n>) -> Bool {
   block.heap == @id and @pools[block.class.index].generation_in_use(block.index) == block.generation
 }
 
+// Whether a block came from this heap, and has been freed since. No call can undo that.
+pub spec fn BlockHeap.has_freed<n>(self, block: Block<n>) -> Bool {
+  block.heap == @id and @pools[block.class.index].is_past(block.index, block.generation)
+}
+
 // Makes a block available again. It panics if the block was already freed or is another heap's.
 pub fn BlockHeap.free<n>(edit self, block: Block<n>) {
   require @has(block)
 
   claim never allocates
-  claim not @has(block) and @differs_only_in(old self, block)
+  claim @has_freed(block) and not @has(block) and @differs_only_in(old self, block)
   claim every class: Class<n> {
     @available(class) == (old self).available(class) + Int(class == block.class)
       and @reserved(class) == (old self).reserved(class)
@@ -268,5 +273,12 @@ pub spec fn BlockHeap.differs_only_in<n>(self, before: BlockHeap<n>, block: Bloc
     other == block
       or (@has(other) == before.has(other)
         and (not @has(other) or @bytes(other) == before.bytes(other)))
+  }
+}
+
+// Whether this is the same heap as before, and every block that had been freed still is.
+spec fn BlockHeap.can_follow<n>(self, before: BlockHeap<n>) -> Bool {
+  @id == before.id and every block: Block<n> {
+    if before.has_freed(block) { @has_freed(block) }
   }
 }

@@ -79,6 +79,11 @@ pub type Action<n> =
 
 pub type Turn<n> = mine(Class<n>) | theirs(Action<n>)
 
+// Whether an action is one that only this block's owner may take.
+pub spec fn touches<n>(action: Action<n>, block: Block<n>) -> Bool {
+  action is :free(target) | :overwrite(target, _) and target == block
+}
+
 pub spec fn my_draws<n>(turns: [Turn<n>], class: Class<n>) -> Int {
   turns.count(turn => turn is :mine(wanted) and wanted == class)
 }
@@ -170,6 +175,16 @@ fn act<n>(edit heap: BlockHeap<n>, edit tickets: List<Ticket<n>>, action: Action
       == (old heap).reserved(class) - owed(old tickets, class)
   }
 
+  claim every block: Block<n> {
+    if (old heap).has_freed(block) { heap.has_freed(block) }
+  }
+
+  claim every block: Block<n> {
+    if (old heap).has(block) and not touches(action, block) {
+      heap.has(block) and heap.bytes(block) == (old heap).bytes(block)
+    }
+  }
+
   match action {
     :reserve(plan) => tickets.push(heap.reserve(plan) catch _ { return })
     :draw(at, class) => if at < tickets.size { _ = heap.try_draw(edit tickets[at], class) }
@@ -195,18 +210,64 @@ pub fn overwrite<n>(edit heap: BlockHeap<n>, block: Block<n>, other: Block<n>, a
   heap.bytes(block)[at] = byte
 }
 
-// A heap's life: it's made, others use it, and then I take a path that my description allows.
+// My block stays in use and keeps its bytes, whatever others do with theirs. So nobody else is
+// given it, since each call only gives out a block that wasn't in use.
+pub fn keep<n>(
+  edit heap: BlockHeap<n>,
+  edit others: List<Ticket<n>>,
+  mine: Block<n>,
+  actions: [Action<n>],
+) {
+  proved require backs(heap, others) and heap.has(mine)
+
+  claim backs(heap, others)
+  claim if every action in actions { not touches(action, mine) } {
+    heap.has(mine) and heap.bytes(mine) == (old heap).bytes(mine)
+  }
+
+  for done, action in actions {
+    invariant backs(heap, others)
+    invariant if every earlier in actions[..done] { not touches(earlier, mine) } {
+      heap.has(mine) and heap.bytes(mine) == (old heap).bytes(mine)
+    }
+
+    act(edit heap, edit others, action)
+  }
+}
+
+// Once a block is freed, its handle is refused for good, however often its memory is reused.
+pub fn free_for_good<n>(
+  edit heap: BlockHeap<n>,
+  edit others: List<Ticket<n>>,
+  block: Block<n>,
+  actions: [Action<n>],
+) {
+  proved require backs(heap, others)
+
+  claim backs(heap, others) and not heap.has(block)
+
+  heap.free(block)
+  for action in actions {
+    invariant backs(heap, others) and heap.has_freed(block)
+
+    act(edit heap, edit others, action)
+  }
+}
+
+// A heap's life: it's made, others use it, I take a path that my description allows, and then I
+// keep a block for a while and free it.
 pub type Story<n> {
   classes: [SizeClass; n],
   earlier: List<Action<n>>,
   description: Description<n>,
   path: ProofOnly<Path<n>>,
   turns: List<Turn<n>>,
+  later: List<Action<n>>,
 }
   claim allows(@description, @path)
   claim every class: Class<n> { my_draws(@turns, class) <= drawn(@path, class) }
 
-// Shows that a real heap and a real plan meet what `follow` requires.
+// Shows that a real heap and a real plan meet what the functions above require.
 fn from_the_start<n>(story: Story<n>) {
   plan = to_plan(story.description)
   var heap = BlockHeap.new(story.classes), others = List<Ticket<n>>()
@@ -217,6 +278,11 @@ fn from_the_start<n>(story: Story<n>) {
   }
 
   _ = follow(edit heap, edit others, plan, proof_only(story.description), story.path, story.turns)
+  if heap.allocate(Class<n>.at(0)) is some(block) {
+    keep(edit heap, edit others, block, story.later)
+    free_for_good(edit heap, edit others, block, story.later)
+  }
+
   while others.pop() is some(ticket) { heap.close(take ticket) }
   others.drop_empty()
 }
