@@ -56,7 +56,9 @@ pub fn BlockHeap.new<n>(classes: [SizeClass; n]) -> BlockHeap<n> uses tasks {
   require n > 0
 
   claim every class: Class<n> {
-    result.available(class) == classes[class.index].block_count and result.reserved(class) == 0
+    result.available(class) == classes[class.index].block_count
+      and result.reserved(class) == 0
+      and result.block_size(class) == classes[class.index].block_size
   }
 
   // The array starts as copies of one pool, so that one is empty.
@@ -66,8 +68,22 @@ pub fn BlockHeap.new<n>(classes: [SizeClass; n]) -> BlockHeap<n> uses tasks {
   BlockHeap { id: HeapId.new(), pools }
 }
 
+pub spec fn BlockHeap.block_size<n>(self, class: Class<n>) -> Size {
+  @pools[class.index].block_size
+}
+
 // Returns the class with the smallest blocks that hold this many bytes, or the first of a tie.
 pub fn BlockHeap.class_for<n>(self, bytes: Size) -> Class<n>? {
+  claim (result is none) == every index in 0..n { @pools[index].block_size < bytes }
+  claim if result is some(chosen) {
+    @block_size(chosen) >= bytes and every index in 0..n {
+      size = @pools[index].block_size
+      size < bytes
+        or size > @block_size(chosen)
+        or (size == @block_size(chosen) and index >= chosen.index)
+    }
+  }
+
   var best: Size? = none
   for index, pool in @pools {
     if pool.block_size < bytes { continue }
@@ -88,6 +104,16 @@ pub fn BlockHeap.reserved<n>(self, class: Class<n>) -> u32 { @pools[class.index]
 pub fn BlockHeap.reserve<n>(edit self, plan: Plan<n>) -> Ticket<n> fails Shortage {
   claim fails == any index in 0..n { plan.needs[index] > (old @pools)[index].available() }
   claim if fails { identical(self, old self) }
+
+  // A shortage names the first class that's short, and gives its numbers.
+  claim if fails Shortage { class_index, needed, available } {
+    class_index < n
+      and needed == plan.needs[class_index]
+      and available == @pools[class_index].available()
+      and needed > available
+      and every index in 0..class_index { plan.needs[index] <= @pools[index].available() }
+  }
+
   claim if succeeds {
     @issued(result) and result.reserved == plan.needs and result.remaining == plan.needs
   }
@@ -187,7 +213,8 @@ pub inline fn BlockHeap.close<n>(edit self, take ticket: Ticket<n>) -> ignorable
 
   claim every class: Class<n> {
     result.usage(class).unused() == (old ticket).left(class)
-      and result.usage(class).reserved == (old ticket).reserved[class.index]
+      and result.usage(class).reserved == (old ticket).promised(class)
+      and result.usage(class).block_size == @block_size(class)
   }
 
   Ticket { reserved, remaining, .. } = take ticket
@@ -264,6 +291,10 @@ pub fn BlockHeap.bytes<n>(self, block: Block<n>) -> edit [u8] {
 // Returns the block that's now in use at an index. Like a raw pointer, an index can't tell that its
 // block was freed and given to someone else.
 pub fn BlockHeap.block_at<n>(self, class: Class<n>, index: u32) -> Block<n>? {
+  claim every block: Block<n> {
+    (result == block) == (@has(block) and block.class == class and block.index == index)
+  }
+
   Block { class, index, generation: try @pools[class.index].generation_in_use(index), heap: @id }
 }
 
@@ -276,9 +307,11 @@ pub spec fn BlockHeap.differs_only_in<n>(self, before: BlockHeap<n>, block: Bloc
   }
 }
 
-// Whether this is the same heap as before, and every block that had been freed still is.
+// Whether this is the same heap with the same classes, and each block that had been freed still is.
 spec fn BlockHeap.can_follow<n>(self, before: BlockHeap<n>) -> Bool {
-  @id == before.id and every block: Block<n> {
-    if before.has_freed(block) { @has_freed(block) }
-  }
+  @id == before.id
+    and (every class: Class<n> { @block_size(class) == before.block_size(class) })
+    and every block: Block<n> {
+      if before.has_freed(block) { @has_freed(block) }
+    }
 }

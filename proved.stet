@@ -200,6 +200,16 @@ fn act<n>(edit heap: BlockHeap<n>, edit tickets: List<Ticket<n>>, action: Action
   }
 }
 
+// A block has all the bytes that its class was made with.
+pub fn size_of<n>(heap: BlockHeap<n>, block: Block<n>) -> Size {
+  require heap.has(block)
+
+  claim never panics
+  claim result == heap.block_size(block.class)
+
+  heap.bytes(block).size
+}
+
 // Writing to a block changes none of another block's bytes.
 pub fn overwrite<n>(edit heap: BlockHeap<n>, block: Block<n>, other: Block<n>, at: Size, byte: u8) {
   require heap.has(block), heap.has(other), block != other
@@ -277,7 +287,9 @@ fn from_the_start<n>(story: Story<n>) {
     act(edit heap, edit others, action)
   }
 
-  _ = follow(edit heap, edit others, plan, proof_only(story.description), story.path, story.turns)
+  report =
+    follow(edit heap, edit others, plan, proof_only(story.description), story.path, story.turns)
+  _ = report?.unused_bytes()
   if heap.allocate(Class<n>.at(0)) is some(block) {
     keep(edit heap, edit others, block, story.later)
     free_for_good(edit heap, edit others, block, story.later)
@@ -293,9 +305,10 @@ fn call_everything<n>(story: Story<n>) {
   _ = Plan<n>.nothing()
 
   var heap = BlockHeap.new(story.classes)
-  block = heap.allocate(Class<n>.at(0)) else return
-  other = heap.allocate(Class<n>.at(0)) else return
-  overwrite(edit heap, block, other, 0, 0)
+  class = heap.class_for(1) else return
+  block = heap.allocate(class) else return
+  other = heap.block_at(class, 1) else return
+  overwrite(edit heap, block, other, size_of(heap, block) - 1, 0)
 }
 
 pub fn at_each_size(one: Story<1>, few: Story<3>, many: Story<100>) {

@@ -17,7 +17,11 @@ pub fn Report.reserved_bytes<n>(self) -> Int {
 
 pub fn Report.drawn_bytes<n>(self) -> Int { @classes.sum(usage => usage.drawn * usage.block_size) }
 
-pub fn Report.unused_bytes<n>(self) -> Int { @reserved_bytes() - @drawn_bytes() }
+pub fn Report.unused_bytes<n>(self) -> Int {
+  claim result == @classes.sum(usage => usage.unused() * usage.block_size)
+
+  @reserved_bytes() - @drawn_bytes()
+}
 
 Report<n> is Shown {
   fn text(self) -> Text {
