@@ -141,6 +141,9 @@ pub fn BlockHeap.reserve<n>(edit self, plan: Plan<n>) -> Ticket<n> fails Shortag
   Ticket { heap: @id, reserved: plan.needs, remaining: plan.needs }
 }
 
+// Whether these are one heap, perhaps at two different times.
+pub spec fn BlockHeap.is_same_heap<n>(self, other: BlockHeap<n>) -> Bool { @id == other.id }
+
 // Whether a ticket came from this heap. No other heap accepts it.
 pub fn BlockHeap.issued<n>(self, ticket: Ticket<n>) -> Bool { ticket.heap == @id }
 
@@ -309,7 +312,7 @@ pub spec fn BlockHeap.differs_only_in<n>(self, before: BlockHeap<n>, block: Bloc
 
 // Whether this is the same heap with the same classes, and each block that had been freed still is.
 spec fn BlockHeap.can_follow<n>(self, before: BlockHeap<n>) -> Bool {
-  @id == before.id
+  @is_same_heap(before)
     and (every class: Class<n> { @block_size(class) == before.block_size(class) })
     and every block: Block<n> {
       if before.has_freed(block) { @has_freed(block) }

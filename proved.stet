@@ -264,6 +264,36 @@ pub fn free_for_good<n>(
   }
 }
 
+// No two heaps accept the same ticket, or the same block.
+pub fn one_heap_only<n>(heap: BlockHeap<n>, other: BlockHeap<n>) {
+  claim heap.is_same_heap(other)
+    or every ticket: Ticket<n> { not (heap.issued(ticket) and other.issued(ticket)) }
+
+  claim heap.is_same_heap(other)
+    or every block: Block<n> { not (heap.has(block) and other.has(block)) }
+}
+
+pub type Use<n> = bytes(Block<n>) | free(Block<n>) | draw(Class<n>) | try_draw(Class<n>) | close
+
+// A misuse never gets through. Nothing is checked here, and a claim is about the calls that return.
+pub fn use_unchecked<n>(edit heap: BlockHeap<n>, edit tickets: List<Ticket<n>>, use: Use<n>) {
+  require not tickets.is_empty()
+
+  claim match use {
+    :bytes(block) | :free(block) => (old heap).has(block)
+    :draw(class) => (old heap).issued((old tickets)[0]) and (old tickets)[0].left(class) > 0
+    :try_draw(_) | :close => (old heap).issued((old tickets)[0])
+  }
+
+  match use {
+    :bytes(block) => _ = heap.bytes(block).size
+    :free(block) => heap.free(block)
+    :draw(class) => _ = heap.draw(edit tickets[0], class)
+    :try_draw(class) => _ = heap.try_draw(edit tickets[0], class)
+    :close => heap.close(tickets.remove(0))
+  }
+}
+
 // A heap's life: it's made, others use it, I take a path that my description allows, and then I
 // keep a block for a while and free it.
 pub type Story<n> {
@@ -273,6 +303,7 @@ pub type Story<n> {
   path: ProofOnly<Path<n>>,
   turns: List<Turn<n>>,
   later: List<Action<n>>,
+  last_use: Use<n>,
 }
   claim allows(@description, @path)
   claim every class: Class<n> { my_draws(@turns, class) <= drawn(@path, class) }
@@ -295,6 +326,7 @@ fn from_the_start<n>(story: Story<n>) {
     free_for_good(edit heap, edit others, block, story.later)
   }
 
+  if not others.is_empty() { use_unchecked(edit heap, edit others, story.last_use) }
   while others.pop() is some(ticket) { heap.close(take ticket) }
   others.drop_empty()
 }
@@ -305,6 +337,7 @@ fn call_everything<n>(story: Story<n>) {
   _ = Plan<n>.nothing()
 
   var heap = BlockHeap.new(story.classes)
+  one_heap_only(heap, BlockHeap.new(story.classes))
   class = heap.class_for(1) else return
   block = heap.allocate(class) else return
   other = heap.block_at(class, 1) else return
