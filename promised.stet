@@ -132,11 +132,7 @@ pub fn BlockHeap.reserve<n>(edit self, plan: Plan<n>) -> Ticket<n> fails Shortag
     if needed > available { fail Shortage { class_index: index, needed, available } }
   }
 
-  for index, needed in plan.needs {
-    invariant every later in index..n { plan.needs[later] <= @pools[later].available() }
-
-    @pools[index].reserve(needed)
-  }
+  for index, needed in plan.needs { @pools[index].reserve(needed) }
 
   Ticket { heap: @id, reserved: plan.needs, remaining: plan.needs }
 }

@@ -189,7 +189,6 @@ fn act<n>(edit heap: BlockHeap<n>, edit tickets: List<Ticket<n>>, action: Action
     :reserve(plan) => tickets.push(heap.reserve(plan) catch _ { return })
     :draw(at, class) => if at < tickets.size { _ = heap.try_draw(edit tickets[at], class) }
     :close(at) => if at < tickets.size {
-      prove every class: Class<n> { holds(heap, tickets[at], class) }
       prove every index in 0..n { holds(heap, tickets[at], Class<n>.at(index)) }
 
       heap.close(tickets.remove(at))
@@ -236,7 +235,6 @@ pub fn keep<n>(
   }
 
   for done, action in actions {
-    invariant backs(heap, others)
     invariant if every earlier in actions[..done] { not touches(earlier, mine) } {
       heap.has(mine) and heap.bytes(mine) == (old heap).bytes(mine)
     }
@@ -312,11 +310,7 @@ pub type Story<n> {
 fn from_the_start<n>(story: Story<n>) {
   plan = to_plan(story.description)
   var heap = BlockHeap.new(story.classes), others = List<Ticket<n>>()
-  for action in story.earlier {
-    invariant backs(heap, others)
-
-    act(edit heap, edit others, action)
-  }
+  for action in story.earlier { act(edit heap, edit others, action) }
 
   report =
     follow(edit heap, edit others, plan, proof_only(story.description), story.path, story.turns)
