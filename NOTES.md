@@ -4,6 +4,7 @@
 - **Who chooses the size classes?** SPEC.md doesn't say. Whoever makes a heap does, and gives each class a fixed number of blocks. Memory never moves from one class to another.
 - **What happens to a draw that the description didn't allow?** It never takes a block that wasn't promised. `draw` panics, since that's a bug in the caller, and `try_draw` returns none. A ticket only counts blocks, so it doesn't notice draws that are out of order or come from two alternatives, as long as they fit the counts.
 - **What does "how generous" mean?** The report gives the blocks that were reserved, drawn and unused in each class, and the same totals in bytes.
+- **Does "real space" mean that it can't be swapped out?** It's taken to mean that every page has been written before `BlockHeap.new` returns. The pages aren't locked, so a system that has swap may still move them out.
 
 ## Rules that must always hold
 1. Once my description is accepted, any path that it allows gets all of its blocks, whatever other callers do.
@@ -20,4 +21,5 @@
 - A `Shortage` names the first class that was short.
 - Classes may be in any order, and may have the same size or no blocks. `class_for` goes by size alone and takes the first of a tie. A class that's short never borrows from a larger one.
 - A class or a plan is only positions and counts, so it works with any heap that has that many classes.
+- `free` panics once one block has been reused 2^63 times, since its old handles could then be mistaken for new ones.
 - A heap that's too large for the machine stops the program in `BlockHeap.new`, as any other allocation would.

@@ -62,15 +62,24 @@ A draw, an `allocate` or a `free` is a push or a pop on a stack. Reserving and c
     stet build bench/main.stet -o tmp/bench && tmp/bench 10000000
 
 ## What's proved
-The proofs are checked for heaps of three classes. Other numbers of classes run the same code.
-- If a description is accepted, every draw along any path that it allows gets a block, whatever other callers reserve, draw, close, allocate, free or write in between (proved.stet).
-- Writing to a block changes no other block.
+A proof covers the numbers of classes that it's checked at, and here those are 1, 3 and 100. Other numbers run the same code, and are tested up to 300.
+- If a description is accepted, every draw along any path that it allows gets a block, whatever other callers reserve, draw, close, allocate, free or write in between (proved.stet). This takes calls one at a time, and leaves out the panic when one block has been reused 2^63 times.
 - A sequence needs exactly the sum, alternatives the largest, and a repeat its bound times its body. A reservation sets aside exactly that.
-- A reservation is refused exactly when some class is short, and then the heap is unchanged.
-- A block that's given out wasn't in use, and a block stays in use until it's freed.
-- Closing gives back exactly what wasn't drawn, and the report has the right block counts.
-- Reserving, drawing and closing never ask the system for memory.
+- A reservation is refused exactly when some class is short. The heap is then unchanged, and the `Shortage` has the first such class and its numbers.
+- `try_draw` returns none exactly when the ticket has no block left in that class, and `allocate` exactly when the class has none available. Neither changes anything then.
+- A draw takes one block from the ticket's promise, `allocate` takes one from those available, and `free` adds one to those available. The other counts stay as they were, in every class.
+- A block that's given out wasn't in use, and has its class's size. It stays in use and keeps its bytes until someone frees it or writes to it. The heap doesn't know who that is: anyone with the block, or with its index and `block_at`, can.
+- A freed block is refused for good, even once its memory is reused. A call that's given a freed block, another heap's block or ticket, or a draw beyond the plan never returns. That two heaps have different identities rests on `tasks.Notify`.
+- Closing gives back exactly what wasn't drawn. The report has the right counts and block size for each class, and the right `unused_bytes()`.
+- `class_for` finds the smallest class that fits, or the first of a tie, and `block_at` finds just the block that's in use at that index.
 
-**Checked on every call:** a freed block, another heap's block or ticket, and a draw beyond the plan all panic before they change anything.
+**Checked by the compiler:** `reserve`, `draw`, `try_draw`, `close`, `allocate` and `free` never call the system's allocator. A ticket can't be dropped, copied or altered, and test/misuse.sh sees that this stays so.
 
-**Only tested:** that a block has its class's size, that a freed block's handle stays refused after its memory is reused, `class_for`, `block_at`, the report's byte totals, what a `Shortage` says, and use from several cores. The tests also compare plans with a list of every path's totals, and the heap with a plain model. A draw has no loop, and its constant time is measured rather than proved. That the memory is resident from the start was measured by hand, on a 6 GB heap.
+**Checked on every call:** the misuses above panic, before they change anything.
+
+**Only tested:**
+- **Constant time.** The slowest draw, `try_draw`, `allocate` or `free` takes exactly as many steps in a heap of 50,000 blocks, or of 100 classes, as in a heap of one block (tests/steps.tests). In a built program, draws from 4 million blocks may take at most ten times as long as draws from 100 (test/timing.stet).
+- **That the memory is real.** A heap of 180 MB is resident as soon as it's made, and drawing and writing all of it adds nothing, to within 4 MB (test/resident.stet). What's proved is only that a new heap's blocks aren't filled with zeros, which a system would hand out on credit.
+- Use from several cores, `reserved_bytes()` and `drawn_bytes()` on their own, and the wording of reports and failures.
+
+The tests also compare plans with a list of every path's totals, and the heap with a plain model.
