@@ -292,6 +292,31 @@ pub fn use_unchecked<n>(edit heap: BlockHeap<n>, edit tickets: List<Ticket<n>>, 
   }
 }
 
+// A claim about a call's result says nothing if the call never returns. Whatever they're given, the
+// calls that describe an update return a plan or fail, and need no memory.
+pub fn describe<n>(class: Class<n>, plans: [Plan<n>], at_most: Size, body: Plan<n>) {
+  claim never panics
+  claim never allocates
+  claim terminates
+
+  _ = Plan<n>.nothing()
+  _ = Plan.block(class).need(class)
+  _ = Plan.alternatives(plans)
+  _ = Plan.sequence(plans) catch _ {}
+  _ = Plan.repeat(at_most, body) catch _ {}
+}
+
+// The same goes for the questions that an update may ask when it's halfway through.
+pub fn ask<n>(heap: BlockHeap<n>, ticket: Ticket<n>, class: Class<n>, bytes: Size, index: u32) {
+  claim never panics
+  claim never allocates
+  claim terminates
+
+  _ = (heap.class_for(bytes), heap.available(class), heap.reserved(class))
+  _ = (heap.issued(ticket), ticket.left(class))
+  if heap.block_at(class, index) is some(block) and heap.has(block) { _ = heap.bytes(block).size }
+}
+
 // A heap's life: it's made, others use it, I take a path that my description allows, and then I
 // keep a block for a while and free it.
 pub type Story<n> {
@@ -328,11 +353,15 @@ fn from_the_start<n>(story: Story<n>) {
 // Calls each generic function that has claims, since only those that are called are proved.
 fn call_everything<n>(story: Story<n>) {
   from_the_start(story)
-  _ = Plan<n>.nothing()
 
   var heap = BlockHeap.new(story.classes)
   one_heap_only(heap, BlockHeap.new(story.classes))
   class = heap.class_for(1) else return
+  plan = Plan.block(class)
+  describe(class, [plan], 1, plan)
+  ticket = heap.reserve(plan)
+  ask(heap, ticket, class, 1, 1)
+  heap.close(take ticket)
   block = heap.allocate(class) else return
   other = heap.block_at(class, 1) else return
   overwrite(edit heap, block, other, size_of(heap, block) - 1, 0)
