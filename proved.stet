@@ -121,6 +121,7 @@ pub fn follow<n>(
   proved require every class: Class<n> { my_draws(turns, class) <= drawn(path, class) }
 
   claim never panics except [worn_out]
+  claim terminates
   claim backs(heap, others)
 
   // It's only refused if a class is short. Otherwise the report counts each of my draws.
@@ -292,6 +293,16 @@ pub fn use_unchecked<n>(edit heap: BlockHeap<n>, edit tickets: List<Ticket<n>>, 
   }
 }
 
+// A heap can be made from any classes whose memory a List can hold.
+pub fn make<n>(classes: [SizeClass; n]) -> BlockHeap<n> {
+  require n > 0,
+    classes.all(class => Size.of(i128(class.block_size) * class.block_count) is not none)
+
+  claim never panics
+
+  BlockHeap.new(classes)
+}
+
 // A claim about a call's result says nothing if the call never returns. Whatever they're given, the
 // calls that describe an update return a plan or fail, and need no memory.
 pub fn describe<n>(class: Class<n>, plans: [Plan<n>], at_most: Size, body: Plan<n>) {
@@ -354,7 +365,7 @@ fn from_the_start<n>(story: Story<n>) {
 fn call_everything<n>(story: Story<n>) {
   from_the_start(story)
 
-  var heap = BlockHeap.new(story.classes)
+  var heap = make(story.classes)
   one_heap_only(heap, BlockHeap.new(story.classes))
   class = heap.class_for(1) else return
   plan = Plan.block(class)
