@@ -22,10 +22,23 @@ pub spec fn allows<n>(description: Description<n>, path: Path<n>) -> Bool {
     :sequence(parts) => path is :steps(steps)
       and steps.size == parts.size
       and every at in 0..parts.size { allows(parts[at], steps[at]) }
-    :alternatives(options) => any option in options { allows(option, path) }
+    :alternatives(options) => (any option in options { allows(option, path) })
+      or (options.is_empty() and path is :steps([]))
     :repeat(at_most, body) => path is :steps(steps)
       and steps.size <= at_most
       and every step in steps { allows(body, step) }
+  }
+}
+
+// The promise would be empty if `allows` allowed too little. Here it lets a repeat reach its bound,
+// with a different option on each pass, and lets an empty list of options be passed over.
+claim every a: Class<3> {
+  every b: Class<3> {
+    either = Description<3>.alternatives([:block(a), :block(b)])
+    allows(
+      Description<3>.sequence([:repeat(2, either), :alternatives([])]),
+      Path<3>.steps([:steps([:block(b), :block(a)]), :steps([])]),
+    )
   }
 }
 
