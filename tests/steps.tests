@@ -15,8 +15,8 @@ data Steps { draw: Int = 0, try_draw: Int = 0, allocate: Int = 0, free: Int = 0 
 type Call = draw | try_draw | allocate
 
 // Empties the last class by each call in turn, and frees its blocks in a scattered order each time.
-fn slowest_calls<n>(block_count: u32) -> Steps {
-  var classes = [SizeClass { block_size: 1, block_count: 1 }; n]
+fn slowest_calls<n>(block_count: u32, block_size: Size = 1) -> Steps {
+  var classes = [SizeClass { block_size, block_count: 1 }; n]
   classes[n - 1].block_count = block_count
   var heap = BlockHeap.new(classes), slowest = Steps {}, rng = random.new(1)
   class = Class<n>.at(n - 1)
@@ -61,6 +61,10 @@ test "no draw, allocate or free takes more steps than in a heap of one block" {
 
 test "no draw, allocate or free takes more steps in a heap of many classes" {
   expect slowest_calls<100>(10) == slowest_calls<1>(1)
+}
+
+test "no draw, allocate or free takes more steps for a large block" {
+  expect slowest_calls<1>(10, block_size: each(64, 4096, 1 << 20)) == slowest_calls<1>(1)
 }
 
 fn steps_to_reserve_and_close(block_count: u32) -> Int {
