@@ -1,4 +1,4 @@
-import promised { Plan, Usage }
+import promised { Plan, Report, Usage }
 import ./helpers { heap_with, large, medium, plan_for, small }
 
 test "a report compares what was drawn with what was reserved" {
@@ -24,4 +24,17 @@ test "an empty plan's report says so" {
   var heap = heap_with(1, 1, 1)
   ticket = heap.reserve(Plan<3>.nothing())
   expect "{heap.close(take ticket)}" == "reserved nothing"
+}
+
+test "a report's totals are right beyond 32 bits" {
+  report = Report<2> {
+    classes: [
+      Usage { block_size: 5 << 30, reserved: 3, drawn: 2 },
+      Usage { block_size: 16, reserved: 0xffff_ffff, drawn: 1 << 31 },
+    ],
+  }
+
+  expect report.reserved_bytes() == (79 << 30) - 16
+  expect report.drawn_bytes() == 42 << 30
+  expect report.unused_bytes() == (37 << 30) - 16
 }
