@@ -4,6 +4,7 @@
 - **Who chooses the size classes?** SPEC.md doesn't say. Whoever makes a heap does, and gives each class a fixed number of blocks. Memory never moves from one class to another.
 - **What happens to a draw that the description didn't allow?** It never takes a block that wasn't promised. `draw` panics, since that's a bug in the caller, and `try_draw` returns none. A ticket only counts blocks, so it doesn't notice draws that are out of order or come from two alternatives, as long as they fit the counts.
 - **What does "how generous" mean?** The report gives the blocks that were reserved, drawn and unused in each class, and the same totals in bytes.
+- **Should a stopped task's promise come back by itself?** Today it doesn't, so a server that shares a heap loses some of it with each request that's stopped while it holds a ticket. Other promises are still kept. The alternative is a shared heap in this package whose tickets close themselves. It would need a table of open tickets, and a ticket that's forgotten would no longer be a compile error.
 - **Does "real space" mean that it can't be swapped out?** It's taken to mean that every page has been written before `BlockHeap.new` returns. The pages aren't locked, so a system that has swap may still move them out.
 
 ## Rules that must always hold

@@ -52,7 +52,7 @@ That prints `drew 1 of 2 x 64 B, 1 of 3 x 512 B, and left 1088 of 1664 bytes unu
 | `heap.block_at(class, index)` | Turns a stored `block.index` back into a block. |
 | `heap.available(class)`, `heap.reserved(class)` | Counts the free blocks that aren't promised, and those that are. |
 
-- A ticket has to be closed on every path, and can't be copied. The compiler sees to both. Only a panic can lose one, and its blocks then stay reserved.
+- A ticket has to be closed on every path, and can't be copied. The compiler sees to both. But a task that's stopped, by a panic or by a limit on its CPU time or memory, loses its ticket. If the heap is shared, those blocks stay reserved for good. To prevent that, keep the ticket inside the lock and give the task a value with a `cleanup`, as tests/stops.tests does.
 - A class has at most 2^32 - 1 blocks, so `sequence` and `repeat` fail with `TooManyBlocks` beyond that. Each block takes 12 bytes of bookkeeping.
 - To share a heap between cores, put it behind a lock, as tests/sharing.tests does. A panic there ends the process, so ask `heap.has(block)` or `heap.issued(ticket)` about anything that you don't trust.
 

@@ -1,0 +1,100 @@
+// A task that's stopped never closes the ticket that it holds. These tests show what that does to a
+// shared heap, and how a program can have the ticket closed anyway.
+
+import promised { BlockHeap, Plan, Ticket }
+import sim
+import tasks
+import ./helpers { heap_with, must_reserve, small }
+
+// Each operation is for one small block.
+port Memory {
+  reserve() -> Ticket<3>
+  draw(edit ticket: Ticket<3>)
+  close(take ticket: Ticket<3>)
+
+  // These keep the ticket inside the lock, and name it by a number.
+  lend() -> Int
+  give_back(id: Int)
+
+  reserved() -> u32
+}
+
+locked type LockedHeap { heap: BlockHeap<3>, lent: Map<Int, Ticket<3>> = Map(), last_id: Int = 0 }
+
+LockedHeap is Memory {
+  fn reserve(edit self) -> Ticket<3> { must_reserve(edit @heap, Plan.block(small)) }
+
+  fn draw(edit self, edit ticket: Ticket<3>) { _ = @heap.draw(edit ticket, small) }
+
+  fn close(edit self, take ticket: Ticket<3>) { @heap.close(take ticket) }
+
+  fn lend(edit self) -> Int {
+    @last_id += 1
+    ticket = must_reserve(edit @heap, Plan.block(small))
+    if @lent.put(@last_id, take ticket) is some(_earlier) { panic("no id is used twice") }
+    @last_id
+  }
+
+  // A cleanup may run twice, so a second call does nothing.
+  fn give_back(edit self, id: Int) {
+    if @lent.swap_remove(id) is some(ticket) { @heap.close(take ticket) }
+  }
+
+  fn reserved(self) -> u32 { @heap.reserved(small) }
+}
+
+fn LockedHeap.finish(take self) {
+  LockedHeap { lent, .. } = take self
+  lent.drop_empty()
+}
+
+// Unlike a ticket, this is cleaned up however its task ends.
+unique type Lease { id: Int } cleanup Memory.give_back(id)
+
+type Stop = by_panic | by_memory_limit
+
+const limits = tasks.Limits { memory: 1 << 20 }
+
+fn get_stopped(stop: Stop) {
+  match stop {
+    :by_panic => panic("the caller has a bug")
+    :by_memory_limit => _ = List.filled(100 << 20, u8(1))
+  }
+}
+
+test "a stopped task's blocks stay reserved, and other promises are still kept" {
+  sim.allow_panics(1)
+  stop = each(Stop.all)
+  var memory = LockedHeap { heap: heap_with(2, 0, 0) }
+  with Memory = edit memory {
+    var mine = Memory.reserve()
+    _ = tasks.isolated(limits: limits, () => {
+      theirs = Memory.reserve()
+      get_stopped(stop)
+      Memory.close(take theirs)
+    }) catch tasks.StopReport(_) {}
+
+    Memory.draw(edit mine)
+    Memory.close(take mine)
+    expect Memory.reserved() == 1
+  }
+
+  memory.finish()
+}
+
+test "a ticket that stays inside the lock is closed when its task is stopped" {
+  sim.allow_panics(1)
+  stop = each(Stop.all)
+  var memory = LockedHeap { heap: heap_with(1, 0, 0) }
+  with Memory = edit memory {
+    expect tasks.isolated(limits: limits, () => {
+      _lease = Lease { id: Memory.lend() }
+      get_stopped(stop)
+    }) fails tasks.StopReport { .. }
+
+    expect Memory.reserved() == 0
+  }
+
+  expect memory.last_id == 1
+  memory.finish()
+}
