@@ -53,6 +53,7 @@ That prints `drew 1 of 2 x 64 B, 1 of 3 x 512 B, and left 1088 of 1664 bytes unu
 | `heap.available(class)`, `heap.reserved(class)` | Counts the free blocks that aren't promised, and those that are. |
 
 - A ticket has to be closed on every path, and can't be copied. The compiler sees to both. But a task that's stopped, by a panic or by a limit on its CPU time or memory, loses its ticket. If the heap is shared, those blocks stay reserved for good. To prevent that, keep the ticket inside the lock and give the task a value with a `cleanup`, as tests/stops.tests does.
+- A ticket only covers this heap's blocks, so put `claim never allocates` on your update, as the demo does. In particular, you can't read one block while you change another, and the `copy` that the compiler suggests asks the system for memory. Move the bytes through an array instead.
 - A class has at most 2^32 - 1 blocks, so `sequence` and `repeat` fail with `TooManyBlocks` beyond that. Each block takes 12 bytes of bookkeeping.
 - To share a heap between cores, put it behind a lock, as tests/sharing.tests does. A panic there ends the process, so ask `heap.has(block)` or `heap.issued(ticket)` about anything that you don't trust.
 
@@ -63,7 +64,7 @@ A draw, an `allocate` or a `free` is a push or a pop on a stack. Reserving and c
 
 ## What's proved
 A proof covers the numbers of classes that it's checked at, and here those are 1, 3 and 100. Other numbers run the same code, and are tested up to 300.
-- If a description is accepted, every draw along any path that it allows gets a block, whatever other callers reserve, draw, close, allocate, free or write in between (proved.stet). This takes calls one at a time, and leaves out the panic when one block has been reused 2^63 times.
+- If a description is accepted, every draw along any path that it allows gets a block, whatever other callers reserve, draw, close, allocate, free or write in between (proved.stet). None of those calls hangs. This takes calls one at a time, and leaves out the panic when one block has been reused 2^63 times.
 - A sequence needs exactly the sum, alternatives the largest, and a repeat its bound times its body. A reservation sets aside exactly that.
 - A reservation is refused exactly when some class is short. The heap is then unchanged, and the `Shortage` has the first such class and its numbers.
 - `try_draw` returns none exactly when the ticket has no block left in that class, and `allocate` exactly when the class has none available. Neither changes anything then.
@@ -72,14 +73,15 @@ A proof covers the numbers of classes that it's checked at, and here those are 1
 - A freed block is refused for good, even once its memory is reused. A call that's given a freed block, another heap's block or ticket, or a draw beyond the plan never returns. That two heaps have different identities rests on `tasks.Notify`.
 - Closing gives back exactly what wasn't drawn. The report has the right counts and block size for each class, and the right `unused_bytes()`.
 - `class_for` finds the smallest class that fits, or the first of a tie, and `block_at` finds just the block that's in use at that index.
+- Building a plan never panics or hangs, and nor do `class_for`, `block_at`, `has`, `issued`, `available`, `reserved`, `left`, or `bytes` of a block that's in use. `BlockHeap.new` doesn't panic for classes of up to 2^56 bytes each, though the system may not have the memory.
 
-**Checked by the compiler:** `reserve`, `draw`, `try_draw`, `close`, `allocate` and `free` never call the system's allocator. A ticket can't be dropped, copied or altered, and test/misuse.sh sees that this stays so.
+**Checked by the compiler:** in native code, `reserve`, `draw`, `try_draw`, `close`, `allocate` and `free` never call the system's allocator, and nor does building a plan, `bytes` or any of the questions above. A ticket can't be dropped, copied or altered, and test/misuse.sh sees that this stays so.
 
 **Checked on every call:** the misuses above panic, before they change anything.
 
 **Only tested:**
-- **Constant time.** The slowest draw, `try_draw`, `allocate` or `free` takes exactly as many steps in a heap of 50,000 blocks, or of 100 classes, as in a heap of one block (tests/steps.tests). In a built program, draws from 4 million blocks may take at most ten times as long as draws from 100 (test/timing.stet).
+- **Constant time.** The slowest draw, `try_draw`, `allocate` or `free` takes exactly as many steps in a heap of 50,000 blocks, of 100 classes or of 1 MB blocks as in a heap with one block of one byte (tests/steps.tests). In a built program, draws from 4 million blocks may take at most ten times as long as draws from 100 (test/timing.stet).
 - **That the memory is real.** A heap of 180 MB is resident as soon as it's made, and drawing and writing all of it adds nothing, to within 4 MB (test/resident.stet). What's proved is only that a new heap's blocks aren't filled with zeros, which a system would hand out on credit.
-- Use from several cores, `reserved_bytes()` and `drawn_bytes()` on their own, and the wording of reports and failures.
+- Use from several cores, what a stopped task leaves behind, which class a `TooManyBlocks` names, `reserved_bytes()` and `drawn_bytes()` on their own, and the wording of reports and failures.
 
 The tests also compare plans with a list of every path's totals, and the heap with a plain model.

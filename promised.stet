@@ -51,7 +51,7 @@ Shortage is Shown {
   }
 }
 
-// Takes all of the heap's memory from the system. No other call asks for any.
+// Takes all of the heap's memory from the system. None of its other calls asks for any.
 pub fn BlockHeap.new<n>(classes: [SizeClass; n]) -> BlockHeap<n> uses tasks {
   require n > 0
 
