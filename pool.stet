@@ -117,6 +117,18 @@ pub fn Pool.bytes(self, index: u32) -> edit [u8] {
   @memory[start..start + @block_size]
 }
 
+// Copies between two of this pool's blocks, or within one. The ranges may overlap.
+pub fn Pool.copy_bytes(
+  edit self,
+  from: u32,
+  from_offset: Size,
+  to: u32,
+  to_offset: Size,
+  length: Size,
+) {
+  @memory.copy_items(from * @block_size + from_offset, to * @block_size + to_offset, length)
+}
+
 // Whether a block has moved on from this generation.
 pub spec fn Pool.is_past(self, index: u32, generation: u64) -> Bool {
   @generations.get(index) is some(current) and current > generation

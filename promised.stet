@@ -287,6 +287,29 @@ pub fn BlockHeap.bytes<n>(self, block: Block<n>) -> edit [u8] {
   @pools[block.class.index].bytes(block.index)
 }
 
+// Copies bytes from one block to another, or within one, as if they had all been read first. It
+// panics if either block was freed or is another heap's, or if a range isn't inside its block.
+pub fn BlockHeap.copy_bytes<n>(
+  edit self,
+  from: Block<n>,
+  from_offset: Size,
+  to: Block<n>,
+  to_offset: Size,
+  length: Size,
+) {
+  require @has(from), from_offset + length <= @bytes(from).size
+  require @has(to), to_offset + length <= @bytes(to).size
+
+  if from.class == to.class {
+    @pools[to.class.index].copy_bytes(from.index, from_offset, to.index, to_offset, length)
+  } else {
+    @pools.edit_two(from.class.index, to.class.index, (from_pool, to_pool) => {
+      source = from_pool.bytes(from.index)[from_offset..from_offset + length]
+      to_pool.bytes(to.index)[to_offset..to_offset + length].copy_from(source)
+    })
+  }
+}
+
 // Returns the block that's now in use at an index. Like a raw pointer, an index can't tell that its
 // block was freed and given to someone else.
 pub fn BlockHeap.block_at<n>(self, class: Class<n>, index: u32) -> Block<n>? {

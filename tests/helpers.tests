@@ -1,4 +1,4 @@
-import promised { BlockHeap, Class, Plan, Shortage, SizeClass, Ticket }
+import promised { Block, BlockHeap, Class, Plan, Shortage, SizeClass, Ticket }
 
 pub const small = Class<3>.at(0)
 pub const medium = Class<3>.at(1)
@@ -35,4 +35,19 @@ pub fn refusal<n>(edit heap: BlockHeap<n>, plan: Plan<n>) -> Shortage? {
   ticket = heap.reserve(plan) catch shortage { return shortage }
   heap.close(take ticket)
   none
+}
+
+pub const narrow = Class<2>.at(0)
+pub const wide = Class<2>.at(1)
+
+// A heap with two narrow blocks of 8 bytes, and two wide ones of 64.
+pub fn four_block_heap() -> BlockHeap<2> {
+  BlockHeap.new([
+    SizeClass { block_size: 8, block_count: 2 },
+    SizeClass { block_size: 64, block_count: 2 },
+  ])
+}
+
+pub fn must_allocate<n>(edit heap: BlockHeap<n>, class: Class<n>) -> Block<n> {
+  heap.allocate(class) else panic("class {class.index} has no block available")
 }

@@ -8,11 +8,20 @@ type Few = u8 where it <= 3
 type Capacity = u8 where it <= 6
 
 // A u8 picks one of the open tickets, or one of the blocks in use.
-type Step = reserve([Few; 3]) | draw(u8, Class<3>) | close(u8) | allocate(Class<3>) | free(u8)
+type Step =
+  | reserve([Few; 3])
+  | draw(u8, Class<3>)
+  | close(u8)
+  | allocate(Class<3>)
+  | free(u8)
+  | copy_bytes(Spot, Spot, u16)
+
+// A place in one of the blocks in use. Each number is cut down to what there is.
+data Spot { pick: u8, offset: u16 }
 
 // A promise lists one class for each block.
 data Promise { owed: List<Class<3>>, drawn: List<Class<3>> = [] }
-data Marked { block: Block<3>, mark: u8 }
+data Marked { block: Block<3>, bytes: List<u8> }
 
 type Model {
   capacities: [Capacity; 3],
@@ -32,12 +41,28 @@ fn Model.available(self, class: Class<3>) -> Int {
   Int(@capacities[class.index]) - used - @owed(class)
 }
 
-// Fills a new block with a mark of its own, which shows if anyone else is given its bytes.
+// Fills a new block with a pattern of its own, which shows if anyone else is given its bytes, or if
+// a copy takes the wrong ones.
 fn Model.receive(edit self, edit heap: BlockHeap<3>, block: Block<3>, class: Class<3>) {
   expect block.class == class
-  mark = u8.wrap(@in_use.size + @freed.size)
-  heap.bytes(block).fill(mark)
-  @in_use.push(Marked { block, mark })
+  mark = @in_use.size + @freed.size
+  bytes = List.filled_by(heap.bytes(block).size, at => u8.wrap(mark + 37 * at))
+  heap.bytes(block).copy_from(bytes)
+  @in_use.push(Marked { block, bytes })
+}
+
+// Reads all of the bytes first, and then writes them one at a time.
+fn Model.copy_bytes(edit self, edit heap: BlockHeap<3>, from: Spot, to: Spot, wanted: u16) {
+  source = copy @in_use[from.pick % @in_use.size]
+  edit target = @in_use[to.pick % @in_use.size]
+  from_offset = from.offset % (source.bytes.size + 1)
+  to_offset = to.offset % (target.bytes.size + 1)
+  length = min(wanted, min(source.bytes.size - from_offset, target.bytes.size - to_offset))
+  for at in 0..length {
+    target.bytes[to_offset + at] = source.bytes[from_offset + at]
+  }
+
+  heap.copy_bytes(source.block, from_offset, target.block, to_offset, length)
 }
 
 fn Model.compare(self, heap: BlockHeap<3>) {
@@ -45,7 +70,7 @@ fn Model.compare(self, heap: BlockHeap<3>) {
     expect heap.available(class) == @available(class) and heap.reserved(class) == @owed(class)
   }
 
-  expect @in_use.all(marked => heap.bytes(marked.block).all(byte => byte == marked.mark))
+  expect @in_use.all(marked => heap.bytes(marked.block) == marked.bytes)
   expect not @freed.any(block => heap.has(block))
 }
 
@@ -90,6 +115,9 @@ fn Model.run(edit self, edit heap: BlockHeap<3>, edit tickets: List<Ticket<3>>, 
       block = @in_use.remove(pick % @in_use.size).block
       heap.free(block)
       @freed.push(block)
+    }
+    :copy_bytes(from, to, length) => if not @in_use.is_empty() {
+      @copy_bytes(edit heap, from, to, length)
     }
   }
 }

@@ -4,6 +4,7 @@
 import promised { Block, BlockHeap, Class, Plan, SizeClass }
 import random
 import runtime
+import ./helpers { must_allocate }
 
 fn steps_so_far() -> Int {
   runtime.read(:test_steps) else panic("tests count their steps")
@@ -77,6 +78,26 @@ fn steps_to_reserve_and_close(block_count: u32) -> Int {
 
 test "reserving and closing take the same steps, however many blocks are promised" {
   expect steps_to_reserve_and_close(each(2, 2000, 50_000)) == steps_to_reserve_and_close(1)
+}
+
+// Copies 16 bytes within a block, to another of its class, and to one of another class.
+fn steps_to_copy<n>(block_count: u32, block_size: Size) -> List<Int> {
+  var heap = BlockHeap.new([SizeClass { block_size, block_count }; n])
+  last = Class<n>.at(n - 1)
+  while heap.available(last) > 2 { _ = heap.allocate(last) }
+  blocks = [last, last, Class<n>.at(0)].map(class => must_allocate(edit heap, class))
+  blocks.map(to => {
+    start = steps_so_far()
+    heap.copy_bytes(blocks[0], block_size - 16, to, 0, 16)
+    steps_so_far() - start
+  })
+}
+
+test "a copy takes no more steps for more blocks, larger blocks or more classes" {
+  fewest = steps_to_copy<2>(2, 16)
+  expect steps_to_copy<2>(50_000, 16) == fewest
+  expect steps_to_copy<2>(2, 1 << 20) == fewest
+  expect steps_to_copy<100>(2, 16) == fewest
 }
 
 fn steps_to_scan(size: Size) -> Int {
