@@ -49,11 +49,12 @@ That prints `drew 1 of 2 x 64 B, 1 of 3 x 512 B, and left 1088 of 1664 bytes unu
 | `heap.close(take ticket)` | Gives back what's unused. Its `Report` has `usage(class)`, `reserved_bytes()`, `drawn_bytes()` and `unused_bytes()`. |
 | `heap.allocate(class)` | Returns a block without a ticket, or none. It never takes a promised one. |
 | `heap.bytes(block)`, `heap.free(block)` | Gives a block's memory to read or change, or frees it. |
+| `heap.copy_bytes(from, from_offset, to, to_offset, length)` | Copies between any two blocks, or within one, as if all of the bytes had been read first. It panics if a range isn't inside its block. |
 | `heap.block_at(class, index)` | Turns a stored `block.index` back into a block. |
 | `heap.available(class)`, `heap.reserved(class)` | Counts the free blocks that aren't promised, and those that are. |
 
 - A ticket has to be closed on every path, and can't be copied. The compiler sees to both. But a task that's stopped, by a panic or by a limit on its CPU time or memory, loses its ticket. If the heap is shared, those blocks stay reserved for good. To prevent that, keep the ticket inside the lock and give the task a value with a `cleanup`, as tests/stops.tests does.
-- A ticket only covers this heap's blocks, so put `claim never allocates` on your update, as the demo does. In particular, you can't read one block while you change another, and the `copy` that the compiler suggests asks the system for memory. Move the bytes through an array instead.
+- A ticket only covers this heap's blocks, so put `claim never allocates` on your update, as the demo does. In particular, you can't read one block while you change another, and the `copy` that the compiler suggests asks the system for memory. Use `copy_bytes` instead, as the demo's split does: `heap.copy_bytes(full, half, sibling, 0, half)` copies the upper half of a block to the start of another.
 - A class has at most 2^32 - 1 blocks, so `sequence` and `repeat` fail with `TooManyBlocks` beyond that. Each block takes 12 bytes of bookkeeping.
 - To share a heap between cores, put it behind a lock, as tests/sharing.tests does. A panic there ends the process, so ask `heap.has(block)` or `heap.issued(ticket)` about anything that you don't trust.
 

@@ -100,11 +100,8 @@ fn insert_below(
 
   sibling = draw_node(edit heap, edit ticket, height)
   kept = total / 2
-  for from in kept..total {
-    moved = entry_at(heap.bytes(node), from)
-    add_entry(edit heap.bytes(sibling), from - kept, moved)
-  }
-
+  heap.copy_bytes(node, offset(kept), sibling, offset(0), offset(total) - offset(kept))
+  set_count(edit heap.bytes(sibling), total - kept)
   set_count(edit heap.bytes(node), kept)
   Entry { key: entry_at(heap.bytes(sibling), 0).key, child: sibling.index }
 }
