@@ -5,15 +5,19 @@ pub module
 
 import tasks
 import ./class
+import ./link
 import ./plan
 import ./pool { Pool }
 import ./report
 
 pub type Class<n> = class.Class<n>
+pub type Link = link.Link
 pub type Plan<n> = plan.Plan<n>
 pub type TooManyBlocks = plan.TooManyBlocks
 pub type Report<n> = report.Report<n>
 pub type Usage = report.Usage
+
+pub const link_size = link.link_size
 
 // One size class of a new heap: how many bytes a block has, and how many blocks there are.
 pub data SizeClass { block_size: Size, block_count: u32 }
@@ -29,7 +33,7 @@ type HeapId = tasks.Notify
 pub type Block<n> {
   pub readonly class: Class<n>,
 
-  // The block's number within its class. Store this to link blocks together, and see block_at.
+  // The block's number within its class. Unlike a link, it can go stale: see block_at.
   pub readonly index: u32,
   generation: u64,
   heap: HeapId,
@@ -308,6 +312,18 @@ pub fn BlockHeap.copy_bytes<n>(
       to_pool.bytes(to.index)[to_offset..to_offset + length].copy_from(source)
     })
   }
+}
+
+// Returns a link to this block, which only means anything to the block's own heap.
+pub fn Block.link<n>(self) -> Link {
+  Link { class_index: u32(@class.index), index: @index, generation: @generation }
+}
+
+// Returns the very block that a link was made from, or none if that has been freed since.
+pub fn BlockHeap.follow<n>(self, target: Link) -> Block<n>? {
+  if target.class_index >= n { return none }
+  block = try @block_at(Class<n>.at(target.class_index), target.index)
+  if block.generation == target.generation { block } else { none }
 }
 
 // Returns the block that's now in use at an index. Like a raw pointer, an index can't tell that its

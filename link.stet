@@ -1,0 +1,33 @@
+// A reference to a block that can be kept in a block's bytes.
+
+// Any 16 bytes are a link, though few of them lead to a block. A block in use has an odd
+// generation, so neither zeros nor the bytes that a new heap is filled with do.
+pub type Link { internal class_index: u32, internal index: u32, internal generation: u64 }
+
+Link is Equal
+
+// How many bytes a stored link takes.
+pub const link_size = 16
+
+// Never leads to a block. It's stored as all zeros.
+pub fn Link.nothing() -> Link { Link { class_index: 0, index: 0, generation: 0 } }
+
+// Reads the link at an offset. It panics if there are too few bytes, and never for what they hold.
+pub fn Link.load(bytes: [u8], offset: Size) -> Link {
+  require offset + link_size <= bytes.size
+
+  Link {
+    class_index: bytes.load_le32(offset),
+    index: bytes.load_le32(offset + 4),
+    generation: bytes.load_le64(offset + 8),
+  }
+}
+
+// Writes the link at an offset. If it doesn't fit there, this panics before a byte changes.
+pub fn Link.store(self, edit bytes: [u8], offset: Size) {
+  require offset + link_size <= bytes.size
+
+  bytes.store_le32(offset, @class_index)
+  bytes.store_le32(offset + 4, @index)
+  bytes.store_le64(offset + 8, @generation)
+}
