@@ -1,8 +1,10 @@
 // Real heaps often have dozens of classes. These tests give every class numbers of its own, so that
 // one that's skipped or mistaken for another shows. 300 is more than a byte or a bit mask can hold.
 
-import promised { BlockHeap, Class, Plan, Shortage, SizeClass, TooManyBlocks, Usage }
-import ./helpers { refusal }
+import promised {
+  BlockHeap, Class, Link, Plan, Shortage, SizeClass, TooManyBlocks, Usage, link_size,
+}
+import ./helpers { must_allocate, refusal }
 
 fn all_classes<n>() -> List<Class<n>> { List.filled_by(n, index => Class<n>.at(index)) }
 
@@ -97,4 +99,26 @@ test "a ticket gets its blocks in every class, and gives back the rest" {
   check_promises<5>()
   check_promises<40>()
   check_promises<300>()
+}
+
+// Each class's first block has the same index and generation, so only the class tells them apart.
+fn check_links_and_copies<n>() {
+  var heap = BlockHeap.new([SizeClass { block_size: 2 * link_size, block_count: 1 }; n])
+  blocks = all_classes<n>().map(class => must_allocate(edit heap, class))
+  for block in blocks { block.link().store(edit heap.bytes(block), 0) }
+  for at, block in blocks {
+    heap.copy_bytes(blocks[n - 1 - at], 0, block, link_size, link_size)
+  }
+
+  for at, block in blocks {
+    expect heap.follow(Link.load(heap.bytes(block), 0)) == block
+    expect heap.follow(Link.load(heap.bytes(block), link_size)) == blocks[n - 1 - at]
+  }
+}
+
+test "links and copies reach every class" {
+  check_links_and_copies<1>()
+  check_links_and_copies<5>()
+  check_links_and_copies<40>()
+  check_links_and_copies<300>()
 }

@@ -1,7 +1,7 @@
 // Runs several callers' steps on a heap and on a plain model, which keeps no counts of its own and
 // works each one out from its lists.
 
-import promised { Block, BlockHeap, Class, Ticket }
+import promised { Block, BlockHeap, Class, Link, Ticket, link_size }
 import ./helpers { heap_with, large, medium, plan_for, small }
 
 type Few = u8 where it <= 3
@@ -15,6 +15,7 @@ type Step =
   | allocate(Class<3>)
   | free(u8)
   | copy_bytes(Spot, Spot, u16)
+  | store_link(u8, Spot)
 
 // A place in one of the blocks in use. Each number is cut down to what there is.
 data Spot { pick: u8, offset: u16 }
@@ -65,6 +66,34 @@ fn Model.copy_bytes(edit self, edit heap: BlockHeap<3>, from: Spot, to: Spot, wa
   heap.copy_bytes(source.block, from_offset, target.block, to_offset, length)
 }
 
+fn bytes_of(block: Block<3>) -> [u8; link_size] {
+  var bytes = [u8(0); link_size]
+  block.link().store(edit bytes, 0)
+  bytes
+}
+
+// The link may be to a block that has already been freed.
+fn Model.store_link(edit self, edit heap: BlockHeap<3>, pick: u8, spot: Spot) {
+  known = @in_use.map(marked => marked.block) + @freed
+  target = known[pick % known.size]
+  edit holder = @in_use[spot.pick % @in_use.size]
+  offset = spot.offset % (holder.bytes.size - link_size + 1)
+  holder.bytes[offset..offset + link_size].copy_from(bytes_of(target))
+
+  target.link().store(edit heap.bytes(holder.block), offset)
+}
+
+// Whatever stores and copies have left at an offset, it leads to the block in use with that link.
+fn Model.compare_links(self, heap: BlockHeap<3>) {
+  owners = Map.of(@in_use, marked => (copy bytes_of(marked.block)[..], marked.block))
+  for holder in @in_use {
+    for offset in 0..=holder.bytes.size - link_size {
+      expect heap.follow(Link.load(heap.bytes(holder.block), offset))
+        == owners.get(holder.bytes[offset..offset + link_size])
+    }
+  }
+}
+
 fn Model.compare(self, heap: BlockHeap<3>) {
   for class in [small, medium, large] {
     expect heap.available(class) == @available(class) and heap.reserved(class) == @owed(class)
@@ -72,6 +101,8 @@ fn Model.compare(self, heap: BlockHeap<3>) {
 
   expect @in_use.all(marked => heap.bytes(marked.block) == marked.bytes)
   expect not @freed.any(block => heap.has(block))
+  expect @in_use.all(marked => heap.follow(marked.block.link()) == marked.block)
+  expect @freed.all(block => heap.follow(block.link()) is none)
 }
 
 fn Model.run(edit self, edit heap: BlockHeap<3>, edit tickets: List<Ticket<3>>, step: Step) {
@@ -119,6 +150,7 @@ fn Model.run(edit self, edit heap: BlockHeap<3>, edit tickets: List<Ticket<3>>, 
     :copy_bytes(from, to, length) => if not @in_use.is_empty() {
       @copy_bytes(edit heap, from, to, length)
     }
+    :store_link(pick, spot) => if not @in_use.is_empty() { @store_link(edit heap, pick, spot) }
   }
 }
 
@@ -129,6 +161,8 @@ test "a heap agrees with plain lists" (capacities: [Capacity; 3], steps: List<St
     model.run(edit heap, edit tickets, step)
     model.compare(heap)
   }
+
+  model.compare_links(heap)
 
   // However the run went, every promise is still kept in full.
   while model.promises.first() is some(promise) {

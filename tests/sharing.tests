@@ -1,7 +1,7 @@
 // Callers on several cores share one heap, behind a lock.
 
 import cores
-import promised { Block, BlockHeap, Class, Plan, Ticket }
+import promised { Block, BlockHeap, Class, Link, Plan, Ticket }
 import ./helpers { availability, heap_with, large, plan_for, small }
 
 locked port Memory = LockedHeap
@@ -26,6 +26,12 @@ pub fn LockedHeap.free(edit self, block: Block<3>) { @heap.free(block) }
 
 pub fn LockedHeap.is_marked(self, block: Block<3>, mark: u8) -> Bool {
   @heap.bytes(block).all(byte => byte == mark)
+}
+
+pub fn LockedHeap.follow(self, link: Link) -> Block<3>? { @heap.follow(link) }
+
+pub fn LockedHeap.copy_start(edit self, from: Block<3>, to: Block<3>) {
+  @heap.copy_bytes(from, 0, to, 0, 16)
 }
 
 pub fn LockedHeap.availability(self) -> [u32; 3] { availability(@heap) }
@@ -63,5 +69,42 @@ test "three updates and a hoarder run at once, and every accepted update finishe
 
     expect Memory.availability() == [4, 0, 3]
     expect update(3)
+  }
+}
+
+// Frees a block, and then frees whatever its link still gives, while others reuse the memory.
+fn free_by_stale_link() {
+  block = Memory.allocate(small) else return
+  link = block.link()
+  Memory.free(block)
+  for _ in 0..3 {
+    if Memory.follow(link) is some(found) { Memory.free(found) }
+  }
+}
+
+// Copies its mark into a second block, and expects both blocks to be its own to the end.
+fn split(mark: u8) {
+  var ticket = Memory.reserve(plan_for(1, 0, 1)) else return
+  full = Memory.draw(edit ticket, large, mark)
+  sibling = Memory.draw(edit ticket, small, 0)
+  Memory.copy_start(full, sibling)
+  Memory.close(take ticket)
+  for block in [full, sibling] {
+    expect Memory.follow(block.link()) == block and Memory.is_marked(block, mark)
+    Memory.free(block)
+  }
+}
+
+test "a stale link never frees a block in the middle of someone else's update" {
+  with Memory = LockedHeap { heap: heap_with(2, 0, 2) } {
+    simulate(only: [], () => {
+      _ = cores.map([u8(0), 1, 2], caller => if caller == 0 {
+        free_by_stale_link()
+      } else {
+        split(caller)
+      })
+    })
+
+    expect Memory.availability() == [2, 0, 2]
   }
 }

@@ -1,7 +1,7 @@
 // Counts the steps that the test runner sees each call take. Unlike a time, that's the same on
 // every machine, so a single slow call among thousands is noticed.
 
-import promised { Block, BlockHeap, Class, Plan, SizeClass }
+import promised { Block, BlockHeap, Class, Link, Plan, SizeClass }
 import random
 import runtime
 import ./helpers { must_allocate }
@@ -98,6 +98,37 @@ test "a copy takes no more steps for more blocks, larger blocks or more classes"
   expect steps_to_copy<2>(50_000, 16) == fewest
   expect steps_to_copy<2>(2, 1 << 20) == fewest
   expect steps_to_copy<100>(2, 16) == fewest
+}
+
+// Makes, stores, reads and follows a link to the last block, and follows one to its first owner's.
+fn steps_to_link<n>(block_count: u32, block_size: Size, reuses: Size = 1) -> Int {
+  var heap = BlockHeap.new([SizeClass { block_size, block_count }; n])
+  last = Class<n>.at(n - 1)
+  while heap.available(last) > 1 { _ = heap.allocate(last) }
+  stale = must_allocate(edit heap, last)
+  var block = stale
+  for _ in 0..reuses {
+    heap.free(block)
+    block = must_allocate(edit heap, last)
+  }
+
+  start = steps_so_far()
+  block.link().store(edit heap.bytes(block), block_size - 16)
+  found = heap.follow(Link.load(heap.bytes(block), block_size - 16))
+  lost = heap.follow(stale.link())
+  taken = steps_so_far() - start
+
+  // This comes afterward, since an `expect` takes more steps the first time that it's reached.
+  expect found == block and lost is none
+  taken
+}
+
+test "a link takes no more steps for more blocks, larger blocks, more classes or more reuse" {
+  fewest = steps_to_link<1>(1, 16)
+  expect steps_to_link<1>(50_000, 16) == fewest
+  expect steps_to_link<1>(1, 1 << 20) == fewest
+  expect steps_to_link<100>(1, 16) == fewest
+  expect steps_to_link<1>(1, 16, reuses: 1000) == fewest
 }
 
 fn steps_to_scan(size: Size) -> Int {
