@@ -141,6 +141,19 @@ pub spec fn Pool.differs_only_in(self, before: Pool, index: u32) -> Bool {
   }
 }
 
+// Whether nothing has changed, except for this range of one block's bytes.
+pub spec fn Pool.is_overwritten(self, before: Pool, index: u32, offset: Int, length: Int) -> Bool {
+  start = index * @block_size + offset
+  @reserved == before.reserved
+    and @free_count == before.free_count
+    and @free_stack == before.free_stack
+    and @block_size == before.block_size
+    and @generations == before.generations
+    and every at, byte in @memory {
+      start <= at < start + length or before.memory.get(at) == byte
+    }
+}
+
 // Whether this many more blocks are reserved, and nothing else has changed.
 pub spec fn Pool.is_rebooked(self, before: Pool, change: Int) -> Bool {
   @reserved == before.reserved + change

@@ -301,8 +301,27 @@ pub fn BlockHeap.copy_bytes<n>(
   to_offset: Size,
   length: Size,
 ) {
-  require @has(from), from_offset + length <= @bytes(from).size
-  require @has(to), to_offset + length <= @bytes(to).size
+  require @has(from), from_offset + length <= @pools[from.class.index].block_size
+  require @has(to), to_offset + length <= @pools[to.class.index].block_size
+
+  claim never panics
+  claim never allocates
+  claim terminates
+  claim @has(to) and @differs_only_in(old self, to)
+  claim every at in 0..@bytes(to).size {
+    @bytes(to)[at]
+      == if to_offset <= at < to_offset + length {
+        (old self).bytes(from)[from_offset + at - to_offset]
+      } else {
+        (old self).bytes(to)[at]
+      }
+  }
+
+  // Nothing else changes either, not even the bytes of a free block.
+  claim every class: Class<n> {
+    written = if class == to.class { length } else { 0 }
+    @pools[class.index].is_overwritten((old @pools)[class.index], to.index, to_offset, written)
+  }
 
   if from.class == to.class {
     @pools[to.class.index].copy_bytes(from.index, from_offset, to.index, to_offset, length)

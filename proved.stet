@@ -89,12 +89,31 @@ pub type Action<n> =
   | allocate(Class<n>)
   | free(Block<n>)
   | overwrite(Block<n>, u8)
+  | copy_bytes(Copying<n>)
+
+pub data Copying<n> {
+  from: Block<n>,
+  from_offset: Size,
+  to: Block<n>,
+  to_offset: Size,
+  length: Size,
+}
+
+// Whether both blocks are this heap's and in use, and each range is wholly inside its block.
+fn is_allowed<n>(heap: BlockHeap<n>, copying: Copying<n>) -> Bool {
+  Copying { from, from_offset, to, to_offset, length } = copying
+  heap.has(from)
+    and heap.has(to)
+    and from_offset + length <= heap.bytes(from).size
+    and to_offset + length <= heap.bytes(to).size
+}
 
 pub type Turn<n> = mine(Class<n>) | theirs(Action<n>)
 
 // Whether an action is one that only this block's owner may take.
 pub spec fn touches<n>(action: Action<n>, block: Block<n>) -> Bool {
-  action is :free(target) | :overwrite(target, _) and target == block
+  (action is :free(target) | :overwrite(target, _) and target == block)
+    or (action is :copy_bytes(copying) and copying.to == block)
 }
 
 pub spec fn my_draws<n>(turns: [Turn<n>], class: Class<n>) -> Int {
@@ -210,6 +229,10 @@ fn act<n>(edit heap: BlockHeap<n>, edit tickets: List<Ticket<n>>, action: Action
     :allocate(class) => _ = heap.allocate(class)
     :free(block) => if heap.has(block) { heap.free(block) }
     :overwrite(block, byte) => if heap.has(block) { heap.bytes(block).fill(byte) }
+    :copy_bytes(copying) => if is_allowed(heap, copying) {
+      Copying { from, from_offset, to, to_offset, length } = copying
+      heap.copy_bytes(from, from_offset, to, to_offset, length)
+    }
   }
 }
 
@@ -285,7 +308,13 @@ pub fn one_heap_only<n>(heap: BlockHeap<n>, other: BlockHeap<n>) {
     or every block: Block<n> { not (heap.has(block) and other.has(block)) }
 }
 
-pub type Use<n> = bytes(Block<n>) | free(Block<n>) | draw(Class<n>) | try_draw(Class<n>) | close
+pub type Use<n> =
+  | bytes(Block<n>)
+  | free(Block<n>)
+  | copy_bytes(Copying<n>)
+  | draw(Class<n>)
+  | try_draw(Class<n>)
+  | close
 
 // A misuse never gets through. Nothing is checked here, and a claim is about the calls that return.
 pub fn use_unchecked<n>(edit heap: BlockHeap<n>, edit tickets: List<Ticket<n>>, use: Use<n>) {
@@ -293,6 +322,7 @@ pub fn use_unchecked<n>(edit heap: BlockHeap<n>, edit tickets: List<Ticket<n>>, 
 
   claim match use {
     :bytes(block) | :free(block) => (old heap).has(block)
+    :copy_bytes(copying) => is_allowed(old heap, copying)
     :draw(class) => (old heap).issued((old tickets)[0]) and (old tickets)[0].left(class) > 0
     :try_draw(_) | :close => (old heap).issued((old tickets)[0])
   }
@@ -300,6 +330,8 @@ pub fn use_unchecked<n>(edit heap: BlockHeap<n>, edit tickets: List<Ticket<n>>, 
   match use {
     :bytes(block) => _ = heap.bytes(block).size
     :free(block) => heap.free(block)
+    :copy_bytes(Copying { from, from_offset, to, to_offset, length }) =>
+      heap.copy_bytes(from, from_offset, to, to_offset, length)
     :draw(class) => _ = heap.draw(edit tickets[0], class)
     :try_draw(class) => _ = heap.try_draw(edit tickets[0], class)
     :close => heap.close(tickets.remove(0))
