@@ -10,7 +10,11 @@ Link is Equal
 pub const link_size = 16
 
 // Never leads to a block. It's stored as all zeros.
-pub fn Link.nothing() -> Link { Link { class_index: 0, index: 0, generation: 0 } }
+pub fn Link.nothing() -> Link {
+  claim result == Link.load([0; link_size], 0)
+
+  Link { class_index: 0, index: 0, generation: 0 }
+}
 
 // Reads the link at an offset. It panics if there are too few bytes, and never for what they hold.
 pub fn Link.load(bytes: [u8], offset: Size) -> Link {
@@ -27,7 +31,19 @@ pub fn Link.load(bytes: [u8], offset: Size) -> Link {
 pub fn Link.store(self, edit bytes: [u8], offset: Size) {
   require offset + link_size <= bytes.size
 
+  claim Link.load(bytes, offset) == self
+  claim every at, byte in bytes { offset <= at < offset + link_size or byte == (old bytes)[at] }
+
   bytes.store_le32(offset, @class_index)
   bytes.store_le32(offset + 4, @index)
   bytes.store_le64(offset + 8, @generation)
+}
+
+// Every one of a link's bytes counts, and no other byte does. So a link can be copied as bytes, and
+// no other bytes can pass for it.
+pub proof fn is_exactly_its_bytes(a: [u8], a_offset: Size, b: [u8], b_offset: Size) {
+  require a_offset + link_size <= a.size, b_offset + link_size <= b.size
+
+  claim (Link.load(a, a_offset) == Link.load(b, b_offset))
+    == (a[a_offset..a_offset + link_size] == b[b_offset..b_offset + link_size])
 }

@@ -340,6 +340,15 @@ pub fn Block.link<n>(self) -> Link {
 
 // Returns the very block that a link was made from, or none if that has been freed since.
 pub fn BlockHeap.follow<n>(self, target: Link) -> Block<n>? {
+  claim every block: Block<n> {
+    (result == block) == (@has(block) and block.link() == target)
+  }
+
+  // One byte repeated leads nowhere. That covers zeros, and what a new heap is filled with.
+  claim every byte: u8 {
+    if target == Link.load([byte; link_size], 0) { result is none }
+  }
+
   if target.class_index >= n { return none }
   block = try @block_at(Class<n>.at(target.class_index), target.index)
   if block.generation == target.generation { block } else { none }

@@ -4,7 +4,7 @@
 // A proof covers just the numbers of classes that it's checked at, which `at_each_size` chooses.
 
 import ./pool { worn_out }
-import ./promised { Block, BlockHeap, Class, Plan, Report, SizeClass, Ticket }
+import ./promised { Block, BlockHeap, Class, Link, Plan, Report, SizeClass, Ticket, link_size }
 
 // A description as a caller thinks of it.
 pub type Description<n> =
@@ -280,7 +280,8 @@ pub fn keep<n>(
   }
 }
 
-// Once a block is freed, its handle is refused for good, however often its memory is reused.
+// Once a block is freed, its handle is refused for good and its link gives nothing, however often
+// its memory is reused.
 pub fn free_for_good<n>(
   edit heap: BlockHeap<n>,
   edit others: List<Ticket<n>>,
@@ -290,6 +291,7 @@ pub fn free_for_good<n>(
   proved require backs(heap, others)
 
   claim backs(heap, others) and not heap.has(block)
+  claim heap.follow(block.link()) is none
 
   heap.free(block)
   for action in actions {
@@ -297,6 +299,41 @@ pub fn free_for_good<n>(
 
     act(edit heap, edit others, action)
   }
+}
+
+// A link that I store in my block gives me the very block that it was made from, unless someone has
+// freed that. It never gives me another.
+pub fn store_and_follow<n>(
+  edit heap: BlockHeap<n>,
+  edit others: List<Ticket<n>>,
+  mine: Block<n>,
+  offset: Size,
+  target: Block<n>,
+  actions: [Action<n>],
+) -> Block<n>? {
+  proved require backs(heap, others) and heap.has(mine) and heap.has(target)
+
+  claim backs(heap, others)
+  claim if every action in actions { not touches(action, mine) } {
+    if heap.has(target) { result == target } else { result is none }
+  }
+
+  target.link().store(edit heap.bytes(mine), offset)
+  keep(edit heap, edit others, mine, actions)
+  heap.follow(Link.load(heap.bytes(mine), offset))
+}
+
+// Wherever a link fits, any bytes can be read and followed, and any block's link can be stored.
+pub fn use_links<n>(edit heap: BlockHeap<n>, holder: Block<n>, offset: Size, target: Block<n>) {
+  proved require heap.has(holder) and offset + link_size <= heap.block_size(holder.class)
+
+  claim never panics
+  claim never allocates
+  claim terminates
+
+  _ = heap.follow(Link.load(heap.bytes(holder), offset))
+  target.link().store(edit heap.bytes(holder), offset)
+  Link.nothing().store(edit heap.bytes(holder), offset)
 }
 
 // No two heaps accept the same ticket, or the same block.
@@ -401,6 +438,10 @@ fn from_the_start<n>(story: Story<n>) {
     free_for_good(edit heap, edit others, block, story.later)
   }
 
+  if heap.allocate(Class<n>.at(0)) is some(mine) and heap.block_at(mine.class, 0) is some(target) {
+    _ = store_and_follow(edit heap, edit others, mine, 0, target, story.later)
+  }
+
   if not others.is_empty() { use_unchecked(edit heap, edit others, story.last_use) }
   while others.pop() is some(ticket) { heap.close(take ticket) }
   others.drop_empty()
@@ -421,6 +462,7 @@ fn call_everything<n>(story: Story<n>) {
   block = heap.allocate(class) else return
   other = heap.block_at(class, 1) else return
   overwrite(edit heap, block, other, size_of(heap, block) - 1, 0)
+  if heap.has(block) and size_of(heap, block) >= link_size { use_links(edit heap, block, 0, other) }
 }
 
 pub fn at_each_size(one: Story<1>, few: Story<3>, many: Story<100>) {
