@@ -25,6 +25,7 @@ None.
 - A copy of 0 bytes is allowed at any offset up to and including the block's size. Whatever the length, a range that isn't wholly inside its block, a freed block or another heap's block panics before a byte changes.
 - A link is 16 bytes, which include the class, and can be stored at any offset. Storing or reading one that doesn't fit there panics before a byte changes. Making, storing, reading and following one take constant time.
 - Following any bytes never panics, and gives a block just if it's in use and has exactly those bytes as its link. All zeros give none, and so do bytes that nobody has written. A reused block isn't cleared, so it may still hold its last owner's links.
+- A freed block's `link()` isn't a misuse, and gives a link that leads nowhere.
 - A link doesn't know its heap, and isn't a secret. Another heap's link, or bytes that were made up to match, may give a block.
 - A block that's freed goes back to the heap, and not to the ticket that drew it. So a plan counts every draw, even of a block that's freed again before the ticket is closed.
 - An empty sequence or an empty list of alternatives needs nothing, and even a full heap accepts it.
