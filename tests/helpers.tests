@@ -26,6 +26,15 @@ pub fn plan_for(smalls: Size, mediums: Size, larges: Size) -> Plan<3> {
   ])
 }
 
+// A draw of one small block, and a recycle of one.
+pub const draw_one = Plan.block(small)
+pub const recycle_one = Plan.recycle(1, small)
+
+// Spells out a sequence of those, as in "DDR".
+pub fn spelled(letters: Str) -> Plan<3> {
+  Plan.sequence(letters.bytes.map(letter => if letter == 'D' { draw_one } else { recycle_one }))
+}
+
 pub fn must_reserve(edit heap: BlockHeap<3>, plan: Plan<3>) -> Ticket<3> {
   heap.reserve(plan) catch shortage { panic("{shortage}") }
 }

@@ -4,7 +4,7 @@
 import promised { Block, BlockHeap, Class, Link, Plan, SizeClass }
 import random
 import runtime
-import ./helpers { must_allocate }
+import ./helpers { must_allocate, spelled }
 
 fn steps_so_far() -> Int {
   runtime.read(:test_steps) else panic("tests count their steps")
@@ -78,6 +78,17 @@ fn steps_to_reserve_and_close(block_count: u32) -> Int {
 
 test "reserving and closing take the same steps, however many blocks are promised" {
   expect steps_to_reserve_and_close(each(2, 2000, 50_000)) == steps_to_reserve_and_close(1)
+}
+
+fn steps_to_repeat(at_most: Size) -> Int {
+  body = spelled("DR")
+  start = steps_so_far()
+  _ = Plan.repeat(at_most, body)
+  steps_so_far() - start
+}
+
+test "a larger bound makes a plan no slower to build" {
+  expect steps_to_repeat(each(2, 2000, 1 << 56)) == steps_to_repeat(1)
 }
 
 // Copies 16 bytes within a block, to another of its class, and to one of another class.
