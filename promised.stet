@@ -3,6 +3,7 @@
 
 pub module
 
+import arrays
 import tasks
 import ./class
 import ./link
@@ -43,8 +44,21 @@ Block is Equal
 
 // The right to draw the blocks that were set aside for a plan. It can't be copied or dropped, so a
 // program that would spend it twice or forget to close it doesn't compile.
-pub unique type Ticket<n> { heap: HeapId, reserved: [u32; n], remaining: [u32; n] } must finish
-  claim every index in 0..n { @remaining[index] <= @reserved[index] }
+pub unique type Ticket<n> {
+  heap: HeapId,
+  reserved: [u32; n],
+  remaining: [u32; n],
+
+  // How many blocks it has had in all, reserved or recycled. Those that don't remain were drawn.
+  received: [Int; n],
+
+  // The fewest that remained at first or just before any recycle. Only a recycle adds to what
+  // remains, so a draw needn't keep track of the peak.
+  fewest: [u32; n],
+} must finish
+  claim every index in 0..n {
+    @fewest[index] <= @reserved[index] <= @received[index] and @remaining[index] <= @received[index]
+  }
 
 // Why a reservation was refused. If several classes were short, this is the first of them.
 pub data Shortage { class_index: Size, needed: u32, available: u32 }
@@ -123,6 +137,10 @@ pub fn BlockHeap.reserve<n>(edit self, plan: Plan<n>) -> Ticket<n> fails Shortag
   }
 
   claim if succeeds {
+    every class: Class<n> { result.recycled(class) == 0 and result.peak(class) == 0 }
+  }
+
+  claim if succeeds {
     every index in 0..n {
       @pools[index].is_rebooked((old @pools)[index], plan.needs[index])
     }
@@ -138,7 +156,13 @@ pub fn BlockHeap.reserve<n>(edit self, plan: Plan<n>) -> Ticket<n> fails Shortag
 
   for index, needed in plan.needs { @pools[index].reserve(needed) }
 
-  Ticket { heap: @id, reserved: plan.needs, remaining: plan.needs }
+  Ticket {
+    heap: @id,
+    reserved: plan.needs,
+    remaining: plan.needs,
+    received: arrays.map(plan.needs, needed => Int(needed)),
+    fewest: plan.needs,
+  }
 }
 
 // Whether these are one heap, perhaps at two different times.
@@ -153,10 +177,23 @@ pub fn Ticket.left<n>(self, class: Class<n>) -> u32 { @remaining[class.index] }
 // How many blocks of a class the ticket could draw at first.
 pub spec fn Ticket.promised<n>(self, class: Class<n>) -> u32 { @reserved[class.index] }
 
+// How many blocks of a class have been recycled into the ticket.
+pub spec fn Ticket.recycled<n>(self, class: Class<n>) -> Int {
+  @received[class.index] - @reserved[class.index]
+}
+
+// How far the ticket's draws are ahead of its recycles.
+pub spec fn Ticket.level<n>(self, class: Class<n>) -> Int { @promised(class) - @left(class) }
+
+// The highest that its level has been.
+pub spec fn Ticket.peak<n>(self, class: Class<n>) -> Int {
+  max(@promised(class) - @fewest[class.index], @level(class))
+}
+
 // Returns one of a ticket's blocks, in constant time. Its bytes aren't cleared. It panics if the
 // ticket has none left in that class, which means that the caller didn't follow its plan.
 //
-// The proofs in proved.stet need this, try_draw and close to be inline.
+// The proofs in proved.stet need this, try_draw, recycle and close to be inline.
 pub inline fn BlockHeap.draw<n>(edit self, edit ticket: Ticket<n>, class: Class<n>) -> Block<n> {
   require @issued(ticket), ticket.left(class) > 0
 
@@ -204,8 +241,37 @@ pub inline fn BlockHeap.try_draw<n>(
   if ticket.left(class) > 0 { @draw(edit ticket, class) } else { none }
 }
 
-// Gives back the blocks that a ticket didn't draw, and reports how many those were. The ones that
-// it drew stay in use until they're freed.
+// Frees any block that's in use, and gives the ticket one more of its class to draw, in constant
+// time. It panics if the block was already freed, or if it or the ticket is another heap's.
+pub inline fn BlockHeap.recycle<n>(edit self, edit ticket: Ticket<n>, block: Block<n>) {
+  require @issued(ticket), @has(block)
+
+  claim never allocates
+  claim @issued(ticket) and ticket.reserved == (old ticket).reserved
+  claim @has_freed(block) and not @has(block) and @differs_only_in(old self, block)
+  claim every class: Class<n> {
+    added = Int(class == block.class)
+    ticket.left(class) == (old ticket).left(class) + added
+      and ticket.recycled(class) == (old ticket).recycled(class) + added
+      and ticket.peak(class) == (old ticket).peak(class)
+      and @reserved(class) == (old self).reserved(class) + added
+      and @available(class) == (old self).available(class)
+  }
+
+  index = block.class.index
+  received = ticket.received[index].checked_add(1) else count_is_full()
+  @pools[index].free(block.index)
+  @pools[index].reserve(1)
+  ticket.received[index] = received
+  ticket.fewest[index] = min(ticket.fewest[index], ticket.remaining[index])
+  ticket.remaining[index] += 1
+}
+
+// This has a name so that claims can allow this one panic.
+internal fn count_is_full() -> never { panic("one ticket has had 2^63 blocks of a class") }
+
+// Gives back all that a ticket has left, including recycled blocks, and reports what it did. The
+// blocks that it drew stay in use until they're freed or recycled.
 pub inline fn BlockHeap.close<n>(edit self, take ticket: Ticket<n>) -> ignorable Report<n> {
   require @issued(ticket)
 
@@ -215,19 +281,23 @@ pub inline fn BlockHeap.close<n>(edit self, take ticket: Ticket<n>) -> ignorable
   }
 
   claim every class: Class<n> {
-    result.usage(class).unused() == (old ticket).left(class)
+    result.usage(class).released() == (old ticket).left(class)
       and result.usage(class).reserved == (old ticket).promised(class)
+      and result.usage(class).recycled == (old ticket).recycled(class)
+      and result.usage(class).peak == (old ticket).peak(class)
       and result.usage(class).block_size == @block_size(class)
   }
 
-  Ticket { reserved, remaining, .. } = take ticket
-  var classes = [Usage { block_size: 0, reserved: 0, drawn: 0 }; n]
-  for index, unused in remaining {
-    @pools[index].unreserve(unused)
+  Ticket { reserved, remaining, received, fewest, .. } = take ticket
+  var classes = [Usage { block_size: 0, reserved: 0, drawn: 0, recycled: 0, peak: 0 }; n]
+  for index, left in remaining {
+    @pools[index].unreserve(left)
     classes[index] = Usage {
       block_size: @pools[index].block_size,
       reserved: reserved[index],
-      drawn: reserved[index] - unused,
+      drawn: received[index] - left,
+      recycled: received[index] - reserved[index],
+      peak: reserved[index] - min(fewest[index], left),
     }
   }
 

@@ -3,9 +3,21 @@
 import ./class { Class }
 
 // What a ticket did in one size class.
-pub data Usage { block_size: Size, reserved: u32, drawn: u32 } where drawn <= reserved
+pub data Usage {
+  block_size: Size,
+  reserved: u32,
+  drawn: Int,
+  recycled: Int,
 
-pub fn Usage.unused(self) -> u32 { @reserved - @drawn }
+  // The most that its draws were ever ahead of its recycles.
+  peak: u32,
+} where drawn >= 0 and recycled >= 0 and drawn - recycled <= peak <= reserved
+
+// How many of the reserved blocks were never needed.
+pub fn Usage.unused(self) -> u32 { @reserved - @peak }
+
+// How many blocks closing made available, including recycled ones.
+pub fn Usage.released(self) -> Int { @reserved + (@recycled - @drawn) }
 
 pub data Report<n> { classes: [Usage; n] }
 
@@ -15,12 +27,15 @@ pub fn Report.reserved_bytes<n>(self) -> Int {
   @classes.sum(usage => usage.reserved * usage.block_size)
 }
 
-pub fn Report.drawn_bytes<n>(self) -> Int { @classes.sum(usage => usage.drawn * usage.block_size) }
+// This can be too much for an Int, since a ticket may draw the same memory again and again.
+pub fn Report.drawn_bytes<n>(self) -> i128 {
+  @classes.sum(usage => i128(usage.drawn) * usage.block_size)
+}
 
 pub fn Report.unused_bytes<n>(self) -> Int {
   claim result == @classes.sum(usage => usage.unused() * usage.block_size)
 
-  @reserved_bytes() - @drawn_bytes()
+  @reserved_bytes() - @classes.sum(usage => usage.peak * usage.block_size)
 }
 
 Report<n> is Shown {

@@ -87,8 +87,13 @@ fn check_promises<n>() {
   for index, class in all_classes<n>() {
     expect heap.available(class) == 1 and heap.reserved(class) == 0
     expect heap.class_for(8 * index + 1) == class
-    expect report.usage(class)
-      == Usage { block_size: 8 * (index + 1), reserved: u32(index + 1), drawn: u32(index) }
+    expect report.usage(class) == Usage {
+      block_size: 8 * (index + 1),
+      reserved: u32(index + 1),
+      drawn: index,
+      recycled: 0,
+      peak: u32(index),
+    }
   }
 
   expect report.unused_bytes() == 4 * n * (n + 1)

@@ -7,7 +7,8 @@ test "a report compares what was drawn with what was reserved" {
   for class in [small, large, small] { _ = heap.draw(edit ticket, class) }
   report = heap.close(take ticket)
 
-  expect report.usage(small) == Usage { block_size: 16, reserved: 3, drawn: 2 }
+  expect report.usage(small)
+    == Usage { block_size: 16, reserved: 3, drawn: 2, recycled: 0, peak: 2 }
   expect report.usage(medium).unused() == 0 and report.usage(large).unused() == 1
   expect (report.reserved_bytes(), report.drawn_bytes(), report.unused_bytes()) == (560, 288, 272)
   expect "{report}" == "drew 2 of 3 x 16 B, 1 of 2 x 256 B, and left 272 of 560 bytes unused"
@@ -29,12 +30,27 @@ test "an empty plan's report says so" {
 test "a report's totals are right beyond 32 bits" {
   report = Report<2> {
     classes: [
-      Usage { block_size: 5 << 30, reserved: 3, drawn: 2 },
-      Usage { block_size: 16, reserved: 0xffff_ffff, drawn: 1 << 31 },
+      Usage { block_size: 5 << 30, reserved: 3, drawn: 2, recycled: 0, peak: 2 },
+      Usage { block_size: 16, reserved: 0xffff_ffff, drawn: 1 << 31, recycled: 0, peak: 1 << 31 },
     ],
   }
 
   expect report.reserved_bytes() == (79 << 30) - 16
   expect report.drawn_bytes() == 42 << 30
   expect report.unused_bytes() == (37 << 30) - 16
+}
+
+test "a report's counts are right beyond 32 bits, and its bytes drawn beyond 64" {
+  usage = Usage {
+    block_size: 1 << 32,
+    reserved: 3,
+    drawn: 1 << 40,
+    recycled: (1 << 40) + 5,
+    peak: 1,
+  }
+
+  report = Report<1> { classes: [usage] }
+  expect usage.unused() == 2 and usage.released() == 8
+  expect report.drawn_bytes() == i128(1) << 72
+  expect report.reserved_bytes() == 3 << 32 and report.unused_bytes() == 2 << 32
 }

@@ -1,0 +1,157 @@
+import promised { Block, BlockHeap, Class, Plan, SizeClass, Usage }
+import runtime
+import sim
+import tasks
+import ./helpers { must_allocate, refusal }
+
+const node = Class<2>.at(0)
+const page = Class<2>.at(1)
+
+const draw_node = Plan.block(node)
+const recycle_node = Plan.recycle(1, node)
+
+fn heap_of(nodes: u32, pages: u32 = 0) -> BlockHeap<2> {
+  BlockHeap.new([
+    SizeClass { block_size: 64, block_count: nodes },
+    SizeClass { block_size: 512, block_count: pages },
+  ])
+}
+
+fn allocate_nodes(edit heap: BlockHeap<2>, count: Size) -> List<Block<2>> {
+  List.filled_by(count, _ => must_allocate(edit heap, node))
+}
+
+fn expect_others_refused(edit heap: BlockHeap<2>) {
+  expect heap.allocate(node) is none and refusal(edit heap, draw_node) is not none
+}
+
+test "999 blocks are rebuilt with one to spare, and nobody else ever gets it" {
+  var heap = heap_of(1000)
+  originals = allocate_nodes(edit heap, 999)
+  for number, block in originals { heap.bytes(block).store_le32(0, u32(number)) }
+
+  var ticket = heap.reserve(Plan.repeat(999, Plan.sequence([draw_node, recycle_node])))
+  expect heap.reserved(node) == 1
+  expect_others_refused(edit heap)
+  var rebuilt = List<Block<2>>()
+  for original in originals {
+    block = heap.draw(edit ticket, node)
+    expect_others_refused(edit heap)
+    heap.copy_bytes(original, 0, block, 0, 64)
+    expect_others_refused(edit heap)
+    heap.recycle(edit ticket, original)
+    expect_others_refused(edit heap)
+    rebuilt.push(block)
+  }
+
+  report = heap.close(take ticket)
+  for number, block in rebuilt { expect heap.bytes(block).load_le32(0) == number }
+  expect originals.all(block => heap.follow(block.link()) is none)
+  expect report.usage(node).released() == 1 and heap.available(node) == 1
+}
+
+test "a full heap accepts a plan that recycles before it draws" {
+  var heap = heap_of(4)
+  blocks = allocate_nodes(edit heap, 4)
+  var ticket = heap.reserve(Plan.sequence([Plan.recycle(3, node), draw_node, draw_node]))
+  expect heap.reserved(node) == 0
+  for block in blocks[..3] { heap.recycle(edit ticket, block) }
+  expect ticket.left(node) == 3 and heap.reserved(node) == 3 and heap.available(node) == 0
+
+  for _ in 0..2 { _ = heap.draw(edit ticket, node) }
+  report = heap.close(take ticket)
+  expect report.usage(node).released() == 1 and heap.available(node) == 1
+}
+
+test "a report compares the peak with what was reserved" {
+  var heap = heap_of(2, 3)
+  one = Plan.sequence([draw_node, recycle_node])
+  two = Plan.sequence([draw_node, draw_node, recycle_node, recycle_node])
+  plan = Plan.sequence([
+    Plan.repeat(10, Plan.alternatives([one, two])),
+    Plan.repeat(3, Plan.block(page)),
+  ])
+  var ticket = heap.reserve(plan)
+  expect heap.reserved(node) == 2 and heap.reserved(page) == 3
+  for _ in 0..4 {
+    block = heap.draw(edit ticket, node)
+    heap.recycle(edit ticket, block)
+  }
+
+  _ = heap.draw(edit ticket, page)
+  report = heap.close(take ticket)
+  (nodes, pages) = (report.usage(node), report.usage(page))
+  expect nodes == Usage { block_size: 64, reserved: 2, drawn: 4, recycled: 4, peak: 1 }
+  expect pages == Usage { block_size: 512, reserved: 3, drawn: 1, recycled: 0, peak: 1 }
+  expect (nodes.unused(), nodes.released(), pages.unused(), pages.released()) == (1, 2, 2, 2)
+  expect (report.reserved_bytes(), report.drawn_bytes(), report.unused_bytes()) == (1664, 768, 1088)
+}
+
+test "a block can be recycled into another ticket, which then holds more than it reserved" {
+  var heap = heap_of(3)
+  var giver = heap.reserve(draw_node)
+  var taker = heap.reserve(draw_node) catch shortage { panic("{shortage}") }
+  block = heap.draw(edit giver, node)
+  heap.recycle(edit taker, block)
+  expect giver.left(node) == 0 and taker.left(node) == 2
+  expect heap.reserved(node) == 2 and heap.available(node) == 1
+
+  expect "{heap.close(take giver)}" == "drew 1 of 1 x 64 B, and left 0 of 64 bytes unused"
+  report = heap.close(take taker)
+  expect report.usage(node).released() == 2 and heap.available(node) == 3
+}
+
+test "a recycled block is gone for good, and its bytes aren't cleared" {
+  var heap = heap_of(1)
+  a = must_allocate(edit heap, node)
+  heap.bytes(a).fill(7)
+  var ticket = heap.reserve(Plan.sequence([recycle_node, draw_node]))
+  heap.recycle(edit ticket, a)
+  expect not heap.has(a) and heap.follow(a.link()) is none
+
+  b = heap.draw(edit ticket, node)
+  expect heap.bytes(b) == [7; 64]
+  expect heap.follow(a.link()) is none and heap.follow(b.link()) == b
+  heap.close(take ticket)
+}
+
+type Misuse = recycle_again | free_again | foreign_block | foreign_ticket | foreign_heap
+
+// The other heap's block differs from b only in its heap.
+fn commit(misuse: Misuse) {
+  var heap = heap_of(1), other = heap_of(1)
+  a = must_allocate(edit heap, node)
+  other.free(must_allocate(edit other, node))
+  foreign_block = must_allocate(edit other, node)
+  var ticket = heap.reserve(Plan.sequence([recycle_node, draw_node]))
+  var foreign_ticket = other.reserve(recycle_node) catch shortage { panic("{shortage}") }
+  heap.recycle(edit ticket, a)
+  b = heap.draw(edit ticket, node)
+  match misuse {
+    :recycle_again => heap.recycle(edit ticket, a)
+    :free_again => heap.free(a)
+    :foreign_block => heap.recycle(edit ticket, foreign_block)
+    :foreign_ticket => heap.recycle(edit foreign_ticket, b)
+    :foreign_heap => other.recycle(edit foreign_ticket, b)
+  }
+
+  panic("the misuse was accepted")
+}
+
+// A `require` is tested before the call's body runs, so nothing has changed.
+test "a recycled block, or another heap's block or ticket, panics" {
+  sim.allow_panics(1)
+  misuse = each(Misuse.all)
+  expect tasks.isolated(() => commit(misuse)) fails tasks.StopReport { .. }
+  expect runtime.last_stop()?.kind == "Requires"
+}
+
+test "a plain free in place of a recycle goes to the heap, and leaves the plan" {
+  var heap = heap_of(2)
+  var ticket = heap.reserve(Plan.sequence([draw_node, recycle_node, draw_node]))
+  expect heap.reserved(node) == 1
+  heap.free(heap.draw(edit ticket, node))
+  expect ticket.left(node) == 0 and heap.try_draw(edit ticket, node) is none
+  expect heap.available(node) == 2
+  heap.close(take ticket)
+}
