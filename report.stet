@@ -40,11 +40,21 @@ pub fn Report.unused_bytes<n>(self) -> Int {
 
 Report<n> is Shown {
   fn text(self) -> Text {
-    if @classes.all(usage => usage.reserved == 0) { return "reserved nothing" }
-    counts = @classes
-      .filter(usage => usage.reserved > 0)
-      .map(usage => "{usage.drawn} of {usage.reserved} x {usage.block_size} B")
+    listed = @classes.filter(usage => usage.reserved > 0 or usage.recycled > 0)
+    if listed.is_empty() { return "reserved nothing" }
+    counts = if listed.any(usage => usage.recycled > 0) {
+      "peaked at {listed.map(peak_text).join(", ")}"
+    } else {
+      "drew {listed.map(drawn_text).join(", ")}"
+    }
 
-    "drew {counts.join(", ")}, and left {@unused_bytes()} of {@reserved_bytes()} bytes unused"
+    "{counts}, and left {@unused_bytes()} of {@reserved_bytes()} bytes unused"
   }
+}
+
+fn drawn_text(usage: Usage) -> Text { "{usage.drawn} of {usage.reserved} x {usage.block_size} B" }
+
+fn peak_text(usage: Usage) -> Text {
+  Usage { block_size, reserved, drawn, recycled, peak } = usage
+  "{peak} of {reserved} x {block_size} B (drew {drawn}, recycled {recycled})"
 }

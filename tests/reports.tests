@@ -1,5 +1,5 @@
 import promised { Plan, Report, Usage }
-import ./helpers { heap_with, large, medium, plan_for, small }
+import ./helpers { heap_with, large, medium, must_allocate, plan_for, small, spelled }
 
 test "a report compares what was drawn with what was reserved" {
   var heap = heap_with(9, 9, 9)
@@ -19,6 +19,24 @@ test "a block that was drawn and freed still counts as drawn" {
   var ticket = heap.reserve(Plan.block(small))
   heap.free(heap.draw(edit ticket, small))
   expect heap.close(take ticket).unused_bytes() == 0
+}
+
+test "one recycle in any class changes the wording for them all" {
+  var heap = heap_with(9, 9, 9)
+  var ticket = heap.reserve(plan_for(3, 0, 0))
+  _ = heap.draw(edit ticket, small)
+  block = must_allocate(edit heap, large)
+  heap.recycle(edit ticket, block)
+  expect "{heap.close(take ticket)}"
+    == "peaked at 1 of 3 x 16 B (drew 1, recycled 0), 0 of 0 x 256 B (drew 0, recycled 1), "
+      + "and left 32 of 48 bytes unused"
+}
+
+test "a ticket that never made the recycles in its plan has the plain wording" {
+  var heap = heap_with(9, 9, 9)
+  var ticket = heap.reserve(spelled("DDRD"))
+  _ = heap.draw(edit ticket, small)
+  expect "{heap.close(take ticket)}" == "drew 1 of 2 x 16 B, and left 16 of 32 bytes unused"
 }
 
 test "an empty plan's report says so" {
