@@ -106,6 +106,36 @@ test "a ticket gets its blocks in every class, and gives back the rest" {
   check_promises<300>()
 }
 
+// Class i has all of its blocks recycled, and then all but one drawn again.
+fn check_recycling<n>() {
+  var heap = graded_heap<n>()
+  gains = all_classes<n>().map(class => Plan.recycle(class.index + 2, class))
+  var ticket = heap.reserve(Plan.sequence([Plan.sequence(gains), graded_plan<n>(2)]))
+  for index, class in all_classes<n>() {
+    while heap.allocate(class) is some(block) { heap.recycle(edit ticket, block) }
+    for _ in 0..=index { _ = heap.draw(edit ticket, class) }
+  }
+
+  report = heap.close(take ticket)
+  for index, class in all_classes<n>() {
+    expect heap.available(class) == 1 and heap.reserved(class) == 0
+    expect report.usage(class) == Usage {
+      block_size: 8 * (index + 1),
+      reserved: 0,
+      drawn: index + 1,
+      recycled: index + 2,
+      peak: 0,
+    }
+  }
+}
+
+test "plans and tickets recycle in every class" {
+  check_recycling<1>()
+  check_recycling<5>()
+  check_recycling<40>()
+  check_recycling<300>()
+}
+
 // Each class's first block has the same index and generation, so only the class tells them apart.
 fn check_links_and_copies<n>() {
   var heap = BlockHeap.new([SizeClass { block_size: 2 * link_size, block_count: 1 }; n])

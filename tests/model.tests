@@ -1,7 +1,7 @@
 // Runs several callers' steps on a heap and on a plain model, which keeps no counts of its own and
 // works each one out from its lists.
 
-import promised { Block, BlockHeap, Class, Link, Ticket, link_size }
+import promised { Block, BlockHeap, Class, Link, Ticket, Usage, link_size }
 import ./helpers { heap_with, large, medium, plan_for, small }
 
 type Few = u8 where it <= 3
@@ -14,14 +14,16 @@ type Step =
   | close(u8)
   | allocate(Class<3>)
   | free(u8)
+  | recycle(u8, u8)
   | copy_bytes(Spot, Spot, u16)
   | store_link(u8, Spot)
 
 // A place in one of the blocks in use. Each number is cut down to what there is.
 data Spot { pick: u8, offset: u16 }
 
-// A promise lists one class for each block.
-data Promise { owed: List<Class<3>>, drawn: List<Class<3>> = [] }
+// A promise lists one class for each block, and each call that was made on it.
+data Promise { reserved: List<Class<3>>, owed: List<Class<3>>, calls: List<Call> = [] }
+type Call = draw(Class<3>) | recycle(Class<3>)
 data Marked { block: Block<3>, bytes: List<u8> }
 
 type Model {
@@ -32,6 +34,20 @@ type Model {
 }
 
 fn count_of(classes: [Class<3>], class: Class<3>) -> Int { classes.count(each => each == class) }
+
+fn level_after(calls: [Call], class: Class<3>) -> Int {
+  calls.count(call => call == :draw(class)) - calls.count(call => call == :recycle(class))
+}
+
+fn Promise.compare(self, usage: Usage, class: Class<3>) {
+  levels = List.filled_by(@calls.size + 1, done => level_after(@calls[..done], class))
+  peak = levels.max() else panic("there's a level at the start")
+  expect usage.reserved == count_of(@reserved, class) and usage.peak == peak
+  expect usage.drawn == @calls.count(call => call == :draw(class))
+  expect usage.recycled == @calls.count(call => call == :recycle(class))
+  expect usage.unused() == count_of(@reserved, class) - peak
+  expect usage.released() == count_of(@owed, class)
+}
 
 fn Model.owed(self, class: Class<3>) -> Int {
   @promises.sum(promise => count_of(promise.owed, class))
@@ -117,7 +133,7 @@ fn Model.run(edit self, edit heap: BlockHeap<3>, edit tickets: List<Ticket<3>>, 
 
       tickets.push(take ticket)
       expect fits
-      @promises.push(Promise { owed })
+      @promises.push(Promise { reserved: owed, owed })
     }
     :draw(pick, class) => if not tickets.is_empty() {
       at = pick % tickets.size
@@ -125,17 +141,14 @@ fn Model.run(edit self, edit heap: BlockHeap<3>, edit tickets: List<Ticket<3>>, 
       edit promise = @promises[at]
       expect (drawn is not none) == promise.owed.has(class)
       (some(block), some(position)) = (drawn, promise.owed.find(class)) else return
-      promise.drawn.push(promise.owed.remove(position))
+      promise.calls.push(:draw(promise.owed.remove(position)))
       @receive(edit heap, block, class)
     }
     :close(pick) => if not tickets.is_empty() {
       at = pick % tickets.size
       report = heap.close(tickets.remove(at))
       promise = @promises.remove(at)
-      for class in [small, medium, large] {
-        expect report.usage(class).unused() == count_of(promise.owed, class)
-        expect report.usage(class).drawn == count_of(promise.drawn, class)
-      }
+      for class in [small, medium, large] { promise.compare(report.usage(class), class) }
     }
     :allocate(class) => {
       allocated = heap.allocate(class)
@@ -146,6 +159,14 @@ fn Model.run(edit self, edit heap: BlockHeap<3>, edit tickets: List<Ticket<3>>, 
       block = @in_use.remove(pick % @in_use.size).block
       heap.free(block)
       @freed.push(block)
+    }
+    :recycle(ticket_pick, pick) => if not tickets.is_empty() and not @in_use.is_empty() {
+      at = ticket_pick % tickets.size
+      block = @in_use.remove(pick % @in_use.size).block
+      heap.recycle(edit tickets[at], block)
+      @freed.push(block)
+      @promises[at].owed.push(block.class)
+      @promises[at].calls.push(:recycle(block.class))
     }
     :copy_bytes(from, to, length) => if not @in_use.is_empty() {
       @copy_bytes(edit heap, from, to, length)
@@ -168,6 +189,23 @@ test "a heap agrees with plain lists" (capacities: [Capacity; 3], steps: List<St
   while model.promises.first() is some(promise) {
     for class in copy promise.owed { model.run(edit heap, edit tickets, :draw(0, class)) }
     model.run(edit heap, edit tickets, :close(0))
+    model.compare(heap)
+  }
+
+  tickets.drop_empty()
+}
+
+// Random steps seldom make many calls on one ticket, which is what a wrong peak needs to show.
+test "one busy ticket agrees with plain lists" (reserved: Few, are_draws: List<Bool>) {
+  var heap = heap_with(6, 0, 0)
+  var model = Model { capacities: [6, 0, 0] }, tickets = List<Ticket<3>>()
+  steps = List.filled(3, Step.allocate(small))
+    + [Step.reserve([reserved, 0, 0])]
+    + are_draws.map(is_draw => if is_draw { Step.draw(0, small) } else { Step.recycle(0, 0) })
+    + [Step.close(0)]
+
+  for step in steps {
+    model.run(edit heap, edit tickets, step)
     model.compare(heap)
   }
 

@@ -24,6 +24,10 @@ pub fn LockedHeap.allocate(edit self, class: Class<3>) -> Block<3>? { @heap.allo
 
 pub fn LockedHeap.free(edit self, block: Block<3>) { @heap.free(block) }
 
+pub fn LockedHeap.recycle(edit self, edit ticket: Ticket<3>, block: Block<3>) {
+  @heap.recycle(edit ticket, block)
+}
+
 pub fn LockedHeap.is_marked(self, block: Block<3>, mark: u8) -> Bool {
   @heap.bytes(block).all(byte => byte == mark)
 }
@@ -106,5 +110,36 @@ test "a stale link never frees a block in the middle of someone else's update" {
     })
 
     expect Memory.availability() == [2, 0, 2]
+  }
+}
+
+// Moves its mark through three new blocks, with only one reserved.
+fn rebuild(first: Block<3>, mark: u8) {
+  plan = Plan.repeat(3, Plan.sequence([Plan.block(large), Plan.recycle(1, large)]))
+  var ticket = Memory.reserve(plan) else return Memory.free(first)
+  var current = first
+  for _ in 0..3 {
+    next = Memory.draw(edit ticket, large, mark)
+    Memory.recycle(edit ticket, current)
+    expect Memory.follow(current.link()) is none and Memory.is_marked(next, mark)
+    current = next
+  }
+
+  Memory.close(take ticket)
+  Memory.free(current)
+}
+
+test "two rebuilds and a hoarder run at once, and no recycled block is taken or lost" {
+  larges = each(u32(3), 4)
+  with Memory = LockedHeap { heap: heap_with(0, 0, larges) } {
+    simulate(only: [], () => {
+      _ = cores.map([u8(0), 1, 2], caller => if caller == 0 {
+        for _ in 0..3 { hoard() }
+      } else if Memory.allocate(large) is some(first) {
+        rebuild(first, caller)
+      })
+    })
+
+    expect Memory.availability() == [0, 0, larges]
   }
 }

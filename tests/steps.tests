@@ -11,11 +11,12 @@ fn steps_so_far() -> Int {
 }
 
 // The most steps that any one call took.
-data Steps { draw: Int = 0, try_draw: Int = 0, allocate: Int = 0, free: Int = 0 }
+data Steps { draw: Int = 0, try_draw: Int = 0, allocate: Int = 0, free: Int = 0, recycle: Int = 0 }
 
 type Call = draw | try_draw | allocate
 
 // Empties the last class by each call in turn, and frees its blocks in a scattered order each time.
+// They're all recycled and drawn again before that.
 fn slowest_calls<n>(block_count: u32, block_size: Size = 1) -> Steps {
   var classes = [SizeClass { block_size, block_count: 1 }; n]
   classes[n - 1].block_count = block_count
@@ -43,8 +44,15 @@ fn slowest_calls<n>(block_count: u32, block_size: Size = 1) -> Steps {
       blocks.push(block else panic("the class has a block left"))
     }
 
-    heap.close(take ticket)
     rng.shuffle(edit blocks)
+    for block in blocks {
+      start = steps_so_far()
+      heap.recycle(edit ticket, block)
+      slowest.recycle = max(slowest.recycle, steps_so_far() - start)
+    }
+
+    for edit block in blocks { block = heap.draw(edit ticket, class) }
+    heap.close(take ticket)
     for block in blocks {
       start = steps_so_far()
       heap.free(block)
@@ -55,16 +63,16 @@ fn slowest_calls<n>(block_count: u32, block_size: Size = 1) -> Steps {
   slowest
 }
 
-test "no draw, allocate or free takes more steps than in a heap of one block" {
+test "no draw, allocate, free or recycle takes more steps than in a heap of one block" {
   set_time_limit(120s)
   expect slowest_calls<1>(each(2, 100, 2000, 50_000)) == slowest_calls<1>(1)
 }
 
-test "no draw, allocate or free takes more steps in a heap of many classes" {
+test "no draw, allocate, free or recycle takes more steps in a heap of many classes" {
   expect slowest_calls<100>(10) == slowest_calls<1>(1)
 }
 
-test "no draw, allocate or free takes more steps for a large block" {
+test "no draw, allocate, free or recycle takes more steps for a large block" {
   expect slowest_calls<1>(10, block_size: each(64, 4096, 1 << 20)) == slowest_calls<1>(1)
 }
 
