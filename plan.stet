@@ -13,8 +13,9 @@ pub type Plan<n> {
   pub readonly needs: [u32; n],
 
   // The highest level that any path ends at, which is the worst start for the next step.
-  ends: [Level; n],
+  internal readonly ends: [Level; n],
 }
+  claim every index in 0..n { @ends[index] <= @needs[index] }
 
 type Level = Int where -(1 << 32) < it < 1 << 32
 
@@ -78,8 +79,15 @@ pub fn Plan.sequence<n>(steps: [Plan<n>]) -> Plan<n> fails TooManyBlocks {
 
   var plan = Plan<n>.nothing()
   for index in 0..n {
+    invariant every done in 0..index {
+      plan.needs[done] == highest(steps, done) and plan.ends[done] == total(steps, done)
+    }
+
     var need = i128(0), level = i128(0)
-    for step in steps {
+    for at, step in steps {
+      invariant need == highest(steps[..at], index) and level == total(steps[..at], index)
+      invariant level <= need
+
       need = max(need, level + step.needs[index])
       level += step.ends[index]
     }
@@ -141,26 +149,32 @@ pub fn Plan.repeat<n>(at_most: Size, body: Plan<n>) -> Plan<n> fails TooManyBloc
 }
 
 fn Plan.set<n>(edit self, index: Size, need: i128, end: i128) fails TooManyBlocks {
-  @needs[index] = u32.of(need) else fail TooManyBlocks { class_index: index }
-  @ends[index] = Level.of(end) else fail TooManyBlocks { class_index: index }
+  require index < n
+  proved require end <= need
+
+  if need > u32.max_value() or -end > u32.max_value() { fail TooManyBlocks { class_index: index } }
+  @needs[index] = u32(need)
+  @ends[index] = Level(end)
 }
 
 spec fn is_too_large(need: Int, end: Int) -> Bool { need >= 1 << 32 or end <= -(1 << 32) }
 
 // The highest level that a sequence can end at.
-spec fn total<n>(steps: [Plan<n>], index: Int) -> Int {
+pub spec fn total<n>(steps: [Plan<n>], index: Int) -> Int {
   steps.sum(step => Int(step.ends.get(index) else 0))
 }
 
 // The highest level that a sequence can reach. Each step starts where the earlier ones ended.
-spec fn highest<n>(steps: [Plan<n>], index: Int) -> Int {
+pub spec fn highest<n>(steps: [Plan<n>], index: Int) -> Int {
+  claim result >= 0 and result >= total(steps, index)
+
   last = steps.last() else return 0
   earlier = steps[..steps.size - 1]
   max(highest(earlier, index), total(earlier, index) + (last.needs.get(index) else 0))
 }
 
 // The highest level that a repeat can reach, which is in its first pass or its last.
-spec fn highest_pass<n>(at_most: Int, body: Plan<n>, index: Int) -> Int {
+pub spec fn highest_pass<n>(at_most: Int, body: Plan<n>, index: Int) -> Int {
   if at_most == 0 { return 0 }
   need = Int(body.needs.get(index) else 0)
   max(need, (at_most - 1) * (body.ends.get(index) else 0) + need)

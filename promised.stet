@@ -199,6 +199,7 @@ pub inline fn BlockHeap.draw<n>(edit self, edit ticket: Ticket<n>, class: Class<
 
   claim never allocates
   claim @issued(ticket) and ticket.reserved == (old ticket).reserved
+  claim ticket.received == (old ticket).received and ticket.fewest == (old ticket).fewest
   claim result.class == class and @has(result) and not (old self).has(result)
   claim @differs_only_in(old self, result)
   claim every other: Class<n> {
@@ -224,6 +225,7 @@ pub inline fn BlockHeap.try_draw<n>(
   claim (result is none) == ((old ticket).left(class) == 0)
   claim if result is none { identical(self, old self) and identical(ticket, old ticket) }
   claim @issued(ticket) and ticket.reserved == (old ticket).reserved
+  claim ticket.received == (old ticket).received and ticket.fewest == (old ticket).fewest
   claim if result is some(block) {
     block.class == class
       and @has(block)

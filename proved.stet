@@ -3,22 +3,31 @@
 //
 // A proof covers just the numbers of classes that it's checked at, which `at_each_size` chooses.
 
+part proofs/levels
+
+import ./plan { highest, highest_pass, total }
 import ./pool { worn_out }
-import ./promised { Block, BlockHeap, Class, Link, Plan, Report, SizeClass, Ticket, link_size }
+import ./promised {
+  Block, BlockHeap, Class, Link, Plan, Report, SizeClass, Ticket, count_is_full, link_size,
+}
 
 // A description as a caller thinks of it.
 pub type Description<n> =
   | block(Class<n>)
+  | recycle(Size, Class<n>)
   | sequence(List<Description<n>>)
   | alternatives(List<Description<n>>)
   | repeat(Size, Description<n>)
 
 // What an operation really did.
-pub spec type Path<n> = block(Class<n>) | steps(List<Path<n>>)
+pub spec type Path<n> = block(Class<n>) | recycle(Class<n>) | steps(List<Path<n>>)
 
 pub spec fn allows<n>(description: Description<n>, path: Path<n>) -> Bool {
   match description {
     :block(class) => path is :block(drawn) and drawn == class
+    :recycle(count, class) => path is :steps(steps)
+      and steps.size == count
+      and every step in steps { step is :recycle(recycled) and recycled == class }
     :sequence(parts) => path is :steps(steps)
       and steps.size == parts.size
       and every at in 0..parts.size { allows(parts[at], steps[at]) }
@@ -42,31 +51,70 @@ claim every a: Class<3> {
   }
 }
 
-pub spec fn drawn<n>(path: Path<n>, class: Class<n>) -> Int {
+// It also lets a recycle have all of its blocks, and no fewer.
+claim every a: Class<3> {
+  allows(Description<3>.recycle(2, a), Path<3>.steps([:recycle(a), :recycle(a)]))
+    and not allows(Description<3>.recycle(2, a), Path<3>.steps([:recycle(a)]))
+}
+
+// What a path does to one class's level, in order: 1 for a draw, and -1 for a recycled block.
+pub spec fn changes<n>(path: Path<n>, class: Class<n>) -> [Int] {
   match path {
-    :block(used) => Int(used == class)
-    :steps(steps) => steps.sum(step => drawn(step, class))
+    :block(used) => if used == class { [1] } else { [] }
+    :recycle(used) => if used == class { [-1] } else { [] }
+    :steps(steps) => steps.flat_map(step => changes(step, class))
   }
 }
 
+// The highest level that some changes ever reach, starting from 0.
+pub spec fn peak_of(moves: [Int]) -> Int {
+  claim result >= 0 and result >= moves.sum()
+  claim every done in 0..=moves.size { moves[..done].sum() <= result }
+  claim any done in 0..=moves.size { moves[..done].sum() == result }
+
+  if moves.is_empty() { 0 } else { max(peak_of(moves[..moves.size - 1]), moves.sum()) }
+}
+
+pub spec fn peak<n>(path: Path<n>, class: Class<n>) -> Int { peak_of(changes(path, class)) }
+
+pub spec fn end<n>(path: Path<n>, class: Class<n>) -> Int { changes(path, class).sum() }
+
+// Whether no allowed path climbs above what the plan needs, or ends above where the plan does.
 pub spec fn covers<n>(plan: Plan<n>, description: Description<n>) -> Bool {
   every path: Path<n> {
     every class: Class<n> {
-      if allows(description, path) { drawn(path, class) <= plan.need(class) }
+      if allows(description, path) {
+        peak(path, class) <= plan.need(class) and end(path, class) <= plan.ends[class.index]
+      }
     }
   }
 }
 
-// No path that a description allows draws more than its plan needs.
+// A plan needs no less than the highest level that one of its paths reaches.
 pub fn to_plan<n>(description: Description<n>) -> Plan<n> {
   claim if succeeds { covers(result, description) }
   claim terminates
 
   match description {
     :block(class) => Plan.block(class)
-    :sequence(parts) => Plan.sequence(to_plans(parts))
+    :recycle(count, class) => {
+      whole = Plan.recycle(count, class)
+      proof recycle_is_covered(count, class, whole)
+      whole
+    }
+    :sequence(parts) => {
+      plans = to_plans(parts)
+      whole = Plan.sequence(plans)
+      proof sequence_is_covered(parts, plans, whole)
+      whole
+    }
     :alternatives(options) => Plan.alternatives(to_plans(options))
-    :repeat(at_most, body) => Plan.repeat(at_most, to_plan(body))
+    :repeat(at_most, body) => {
+      pass = to_plan(body)
+      whole = Plan.repeat(at_most, pass)
+      proof repeat_is_covered(at_most, body, pass, whole)
+      whole
+    }
   }
 }
 
@@ -85,6 +133,7 @@ fn to_plans<n>(parts: [Description<n>]) -> List<Plan<n>> {
 pub type Action<n> =
   | reserve(Plan<n>)
   | draw(Size, Class<n>)
+  | recycle(Size, Block<n>)
   | close(Size)
   | allocate(Class<n>)
   | free(Block<n>)
@@ -108,17 +157,41 @@ fn is_allowed<n>(heap: BlockHeap<n>, copying: Copying<n>) -> Bool {
     and to_offset + length <= heap.bytes(to).size
 }
 
-pub type Turn<n> = mine(Class<n>) | theirs(Action<n>)
+pub type Turn<n> = draw(Class<n>) | recycle(Block<n>) | theirs(Action<n>)
 
 // Whether an action is one that only this block's owner may take.
 pub spec fn touches<n>(action: Action<n>, block: Block<n>) -> Bool {
-  (action is :free(target) | :overwrite(target, _) and target == block)
+  (action is :free(target) | :recycle(_, target) | :overwrite(target, _) and target == block)
     or (action is :copy_bytes(copying) and copying.to == block)
 }
 
 pub spec fn my_draws<n>(turns: [Turn<n>], class: Class<n>) -> Int {
-  turns.count(turn => turn is :mine(wanted) and wanted == class)
+  turns.count(turn => turn is :draw(wanted) and wanted == class)
 }
+
+pub spec fn my_recycles<n>(turns: [Turn<n>], class: Class<n>) -> Int {
+  turns.count(turn => turn is :recycle(block) and block.class == class)
+}
+
+pub spec fn my_change<n>(turn: Turn<n>, class: Class<n>) -> [Int] {
+  match turn {
+    :draw(wanted) => changes(Path<n>.block(wanted), class)
+    :recycle(block) => changes(Path<n>.recycle(block.class), class)
+    :theirs(_) => []
+  }
+}
+
+pub spec fn my_changes<n>(turns: [Turn<n>], class: Class<n>) -> [Int] {
+  turns.flat_map(turn => my_change(turn, class))
+}
+
+// Whether my turns keep to a path. They may stop early, and the classes may take turns in any way.
+pub spec fn keeps_to<n>(turns: [Turn<n>], path: Path<n>) -> Bool {
+  every class: Class<n> { my_changes(turns, class).is_prefix_of(changes(path, class)) }
+}
+
+// It's up to me that a block which I recycle is in use. `keep` says how long it will be.
+fn not_in_use() -> never { panic("the block was freed, or is another heap's") }
 
 pub spec fn owed<n>(tickets: [Ticket<n>], class: Class<n>) -> Int {
   claim result >= 0 and every ticket in tickets { ticket.left(class) <= result }
@@ -139,7 +212,7 @@ spec fn holds<n>(heap: BlockHeap<n>, ticket: Ticket<n>, class: Class<n>) -> Bool
 }
 
 // The promise. If a description is accepted, every draw along a path that it allows gets a block,
-// whatever other callers do in between. The heap ends up owing just what the others are owed.
+// whatever other callers do or recycle in between. The heap ends up owing just what they're owed.
 pub fn follow<n>(
   edit heap: BlockHeap<n>,
   edit others: List<Ticket<n>>,
@@ -150,13 +223,13 @@ pub fn follow<n>(
 ) -> Report<n>? {
   proved require backs(heap, others)
   proved require covers(plan, description) and allows(description, path)
-  proved require every class: Class<n> { my_draws(turns, class) <= drawn(path, class) }
+  proved require keeps_to(turns, path)
 
-  claim never panics except [worn_out]
+  claim never panics except [worn_out, count_is_full, not_in_use]
   claim terminates
   claim backs(heap, others)
 
-  // It's only refused if a class is short. Otherwise the report counts each of my draws.
+  // It's only refused if a class is short. Otherwise the report counts each of my calls.
   claim (result is none)
     == any index in 0..n { plan.needs[index] > (old heap).available(Class<n>.at(index)) }
 
@@ -164,6 +237,8 @@ pub fn follow<n>(
     every class: Class<n> {
       report.usage(class).reserved == plan.need(class)
         and report.usage(class).drawn == my_draws(turns, class)
+        and report.usage(class).recycled == my_recycles(turns, class)
+        and report.usage(class).peak == peak_of(my_changes(turns, class))
     }
   }
 
@@ -174,16 +249,32 @@ pub fn follow<n>(
       heap.reserved(class) == owed(others, class) + ticket.left(class)
     }
 
-    invariant every class: Class<n> { my_draws(turns[done..], class) <= ticket.left(class) }
     invariant every class: Class<n> {
       ticket.promised(class) == plan.need(class)
-        and ticket.left(class) == plan.need(class) - my_draws(turns[..done], class)
+        and ticket.recycled(class) == my_recycles(turns[..done], class)
+        and ticket.level(class)
+          == my_draws(turns[..done], class) - my_recycles(turns[..done], class)
+    }
+
+    invariant every class: Class<n> {
+      ticket.level(class) == my_changes(turns[..done], class).sum()
+        and ticket.peak(class) == peak_of(my_changes(turns[..done], class))
+    }
+
+    prove every class: Class<n> {
+      my_changes(turns[..done + 1], class)
+        == my_changes(turns[..done], class) + my_change(turn, class)
     }
 
     match turn {
-      :mine(class) => {
+      :draw(class) => {
+        proof stays_below_peak(turns, done + 1, path, class)
         prove 0 < ticket.left(class) <= heap.reserved(class)
         _ = heap.draw(edit ticket, class)
+      }
+      :recycle(block) => {
+        if not heap.has(block) { not_in_use() }
+        heap.recycle(edit ticket, block)
       }
       :theirs(action) => act(edit heap, edit others, action)
     }
@@ -200,7 +291,7 @@ fn act<n>(edit heap: BlockHeap<n>, edit tickets: List<Ticket<n>>, action: Action
   proved require every ticket in tickets { heap.issued(ticket) }
   proved require every class: Class<n> { owed(tickets, class) <= heap.reserved(class) }
 
-  claim never panics except [worn_out]
+  claim never panics except [worn_out, count_is_full]
   claim every ticket in tickets { heap.issued(ticket) }
   claim every ticket: Ticket<n> { heap.issued(ticket) == (old heap).issued(ticket) }
   claim every class: Class<n> {
@@ -221,6 +312,9 @@ fn act<n>(edit heap: BlockHeap<n>, edit tickets: List<Ticket<n>>, action: Action
   match action {
     :reserve(plan) => tickets.push(heap.reserve(plan) catch _ { return })
     :draw(at, class) => if at < tickets.size { _ = heap.try_draw(edit tickets[at], class) }
+    :recycle(at, block) => if at < tickets.size and heap.has(block) {
+      heap.recycle(edit tickets[at], block)
+    }
     :close(at) => if at < tickets.size {
       prove every index in 0..n { holds(heap, tickets[at], Class<n>.at(index)) }
 
@@ -351,6 +445,7 @@ pub type Use<n> =
   | copy_bytes(Copying<n>)
   | draw(Class<n>)
   | try_draw(Class<n>)
+  | recycle(Block<n>)
   | close
 
 // A misuse never gets through. Nothing is checked here, and a claim is about the calls that return.
@@ -361,6 +456,7 @@ pub fn use_unchecked<n>(edit heap: BlockHeap<n>, edit tickets: List<Ticket<n>>, 
     :bytes(block) | :free(block) => (old heap).has(block)
     :copy_bytes(copying) => is_allowed(old heap, copying)
     :draw(class) => (old heap).issued((old tickets)[0]) and (old tickets)[0].left(class) > 0
+    :recycle(block) => (old heap).issued((old tickets)[0]) and (old heap).has(block)
     :try_draw(_) | :close => (old heap).issued((old tickets)[0])
   }
 
@@ -371,6 +467,7 @@ pub fn use_unchecked<n>(edit heap: BlockHeap<n>, edit tickets: List<Ticket<n>>, 
       heap.copy_bytes(from, from_offset, to, to_offset, length)
     :draw(class) => _ = heap.draw(edit tickets[0], class)
     :try_draw(class) => _ = heap.try_draw(edit tickets[0], class)
+    :recycle(block) => heap.recycle(edit tickets[0], block)
     :close => heap.close(tickets.remove(0))
   }
 }
@@ -394,6 +491,7 @@ pub fn describe<n>(class: Class<n>, plans: [Plan<n>], at_most: Size, body: Plan<
 
   _ = Plan<n>.nothing()
   _ = Plan.block(class).need(class)
+  _ = Plan.recycle(at_most, class) catch _ {}
   _ = Plan.alternatives(plans)
   _ = Plan.sequence(plans) catch _ {}
   _ = Plan.repeat(at_most, body) catch _ {}
@@ -422,7 +520,7 @@ pub type Story<n> {
   last_use: Use<n>,
 }
   claim allows(@description, @path)
-  claim every class: Class<n> { my_draws(@turns, class) <= drawn(@path, class) }
+  claim keeps_to(@turns, @path)
 
 // Shows that a real heap and a real plan meet what the functions above require.
 fn from_the_start<n>(story: Story<n>) {

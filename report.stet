@@ -11,13 +11,17 @@ pub data Usage {
 
   // The most that its draws were ever ahead of its recycles.
   peak: u32,
-} where drawn >= 0 and recycled >= 0 and drawn - recycled <= peak <= reserved
+}
+  where drawn >= 0
+    and recycled >= 0
+    and drawn - recycled <= peak <= reserved
+    and recycled - drawn <= u32.max_value() - reserved
 
 // How many of the reserved blocks were never needed.
 pub fn Usage.unused(self) -> u32 { @reserved - @peak }
 
 // How many blocks closing made available, including recycled ones.
-pub fn Usage.released(self) -> Int { @reserved + (@recycled - @drawn) }
+pub fn Usage.released(self) -> u32 { u32(@recycled - @drawn + @reserved) }
 
 pub data Report<n> { classes: [Usage; n] }
 
