@@ -3,7 +3,7 @@
 //
 // A proof covers just the numbers of classes that it's checked at, which `at_each_size` chooses.
 
-part proofs/levels
+part proofs/levels, proofs/worst_paths
 
 import ./plan { highest, highest_pass, total }
 import ./pool { worn_out }
@@ -90,29 +90,58 @@ pub spec fn covers<n>(plan: Plan<n>, description: Description<n>) -> Bool {
   }
 }
 
-// A plan needs no less than the highest level that one of its paths reaches.
+pub spec fn can_reach<n>(description: Description<n>, class: Class<n>, level: Int) -> Bool {
+  any path: Path<n> { allows(description, path) and peak(path, class) >= level }
+}
+
+pub spec fn can_end_at<n>(description: Description<n>, class: Class<n>, level: Int) -> Bool {
+  any path: Path<n> { allows(description, path) and end(path, class) >= level }
+}
+
+// Whether, in each class, some allowed path climbs as high as the plan needs, and some ends as
+// high.
+pub spec fn is_tight<n>(plan: Plan<n>, description: Description<n>) -> Bool {
+  every class: Class<n> {
+    can_reach(description, class, plan.need(class))
+      and can_end_at(description, class, plan.ends[class.index])
+  }
+}
+
+// A plan needs the highest level that one of its paths reaches: never less, and never more.
 pub fn to_plan<n>(description: Description<n>) -> Plan<n> {
   claim if succeeds { covers(result, description) }
+  claim if succeeds { is_tight(result, description) }
   claim terminates
 
   match description {
-    :block(class) => Plan.block(class)
+    :block(class) => {
+      prove allows(description, Path<n>.block(class))
+      Plan.block(class)
+    }
     :recycle(count, class) => {
       whole = Plan.recycle(count, class)
       proof recycle_is_covered(count, class, whole)
+      proof recycle_is_tight(count, class, whole)
       whole
     }
     :sequence(parts) => {
       plans = to_plans(parts)
       whole = Plan.sequence(plans)
       proof sequence_is_covered(parts, plans, whole)
+      proof sequence_is_tight(parts, plans, whole)
       whole
     }
-    :alternatives(options) => Plan.alternatives(to_plans(options))
+    :alternatives(options) => {
+      plans = to_plans(options)
+      whole = Plan.alternatives(plans)
+      proof alternatives_are_tight(options, plans, whole)
+      whole
+    }
     :repeat(at_most, body) => {
       pass = to_plan(body)
       whole = Plan.repeat(at_most, pass)
       proof repeat_is_covered(at_most, body, pass, whole)
+      proof repeat_is_tight(at_most, body, pass, whole)
       whole
     }
   }
@@ -120,7 +149,8 @@ pub fn to_plan<n>(description: Description<n>) -> Plan<n> {
 
 fn to_plans<n>(parts: [Description<n>]) -> List<Plan<n>> {
   claim if succeeds {
-    result.size == parts.size and every at, part in parts { covers(result[at], part) }
+    result.size == parts.size
+      and every at, part in parts { covers(result[at], part) and is_tight(result[at], part) }
   }
 
   var plans = List<Plan<n>>()
