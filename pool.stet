@@ -129,6 +129,10 @@ pub fn Pool.copy_bytes(
   @memory.copy_items(from * @block_size + from_offset, to * @block_size + to_offset, length)
 }
 
+pub spec fn Pool.block_count(self) -> Int { @generations.size }
+
+pub spec fn Pool.in_use(self) -> Int { @generations.count(generation => generation % 2 == 1) }
+
 // Whether a block has moved on from this generation.
 pub spec fn Pool.is_past(self, index: u32, generation: u64) -> Bool {
   @generations.get(index) is some(current) and current > generation

@@ -59,6 +59,9 @@ pub unique type Ticket<n> {
   claim every index in 0..n {
     @fewest[index] <= @reserved[index] <= @received[index] and @remaining[index] <= @received[index]
   }
+  claim every index in 0..n {
+    @received[index] > @reserved[index] or @fewest[index] == @reserved[index]
+  }
 
 // Why a reservation was refused. If several classes were short, this is the first of them.
 pub data Shortage { class_index: Size, needed: u32, available: u32 }
@@ -77,6 +80,7 @@ pub fn BlockHeap.new<n>(classes: [SizeClass; n]) -> BlockHeap<n> uses tasks {
     result.available(class) == classes[class.index].block_count
       and result.reserved(class) == 0
       and result.block_size(class) == classes[class.index].block_size
+      and result.block_count(class) == classes[class.index].block_count
   }
 
   // The array starts as copies of one pool, so that one is empty.
@@ -89,6 +93,13 @@ pub fn BlockHeap.new<n>(classes: [SizeClass; n]) -> BlockHeap<n> uses tasks {
 pub spec fn BlockHeap.block_size<n>(self, class: Class<n>) -> Size {
   @pools[class.index].block_size
 }
+
+pub spec fn BlockHeap.block_count<n>(self, class: Class<n>) -> Int {
+  @pools[class.index].block_count()
+}
+
+// How many blocks of a class have been given out, and not freed or recycled.
+pub spec fn BlockHeap.in_use<n>(self, class: Class<n>) -> Int { @pools[class.index].in_use() }
 
 // Returns the class with the smallest blocks that hold this many bytes, or the first of a tie.
 pub fn BlockHeap.class_for<n>(self, bytes: Size) -> Class<n>? {
@@ -290,6 +301,14 @@ pub inline fn BlockHeap.close<n>(edit self, take ticket: Ticket<n>) -> ignorable
       and result.usage(class).block_size == @block_size(class)
   }
 
+  // Without recycling, what's unused is just what wasn't drawn.
+  claim every class: Class<n> {
+    usage = result.usage(class)
+    usage.drawn == usage.reserved + usage.recycled - (old ticket).left(class)
+      and usage.unused() == usage.reserved - (old ticket).peak(class)
+      and (usage.recycled > 0 or usage.unused() == (old ticket).left(class))
+  }
+
   Ticket { reserved, remaining, received, fewest, .. } = take ticket
   var classes = [Usage { block_size: 0, reserved: 0, drawn: 0, recycled: 0, peak: 0 }; n]
   for index, left in remaining {
@@ -449,6 +468,7 @@ pub spec fn BlockHeap.differs_only_in<n>(self, before: BlockHeap<n>, block: Bloc
 spec fn BlockHeap.can_follow<n>(self, before: BlockHeap<n>) -> Bool {
   @is_same_heap(before)
     and (every class: Class<n> { @block_size(class) == before.block_size(class) })
+    and (every class: Class<n> { @block_count(class) == before.block_count(class) })
     and every block: Block<n> {
       if before.has_freed(block) { @has_freed(block) }
     }

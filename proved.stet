@@ -147,6 +147,33 @@ pub fn to_plan<n>(description: Description<n>) -> Plan<n> {
   }
 }
 
+// Without recycling, a plan ends where it's highest. Then a sequence needs the sum and a repeat its
+// bound times its body, and the same is true of anything that's built from those.
+pub fn only_draw<n>(
+  class: Class<n>,
+  plans: [Plan<n>],
+  at_most: Size,
+  body: Plan<n>,
+) -> (Plan<n>, Plan<n>) {
+  proved require only_draws(body, class) and every plan in plans { only_draws(plan, class) }
+
+  claim if succeeds {
+    (sequence, repeat) = result
+    sequence.need(class) == plans.sum(plan => Int(plan.need(class)))
+      and repeat.need(class) == at_most * body.need(class)
+      and only_draws(sequence, class)
+      and only_draws(repeat, class)
+      and only_draws(Plan.alternatives(plans), class)
+  }
+
+  proof highest_is_sum(plans, class)
+  (Plan.sequence(plans), Plan.repeat(at_most, body))
+}
+
+pub spec fn only_draws<n>(plan: Plan<n>, class: Class<n>) -> Bool {
+  plan.ends[class.index] == plan.need(class)
+}
+
 fn to_plans<n>(parts: [Description<n>]) -> List<Plan<n>> {
   claim if succeeds {
     result.size == parts.size
@@ -404,12 +431,13 @@ pub fn keep<n>(
   }
 }
 
-// Once a block is freed, its handle is refused for good and its link gives nothing, however often
-// its memory is reused.
+// Once a block is freed, or recycled into one of the tickets, its handle is refused for good and
+// its link gives nothing, however often its memory is reused.
 pub fn free_for_good<n>(
   edit heap: BlockHeap<n>,
   edit others: List<Ticket<n>>,
   block: Block<n>,
+  into: Size?,
   actions: [Action<n>],
 ) {
   proved require backs(heap, others)
@@ -417,7 +445,7 @@ pub fn free_for_good<n>(
   claim backs(heap, others) and not heap.has(block)
   claim heap.follow(block.link()) is none
 
-  heap.free(block)
+  if into is some(at) { heap.recycle(edit others[at], block) } else { heap.free(block) }
   for action in actions {
     invariant backs(heap, others) and heap.has_freed(block)
 
@@ -460,6 +488,27 @@ pub fn use_links<n>(edit heap: BlockHeap<n>, holder: Block<n>, offset: Size, tar
   Link.nothing().store(edit heap.bytes(holder), offset)
 }
 
+// No block is ever lost. Once all tickets are closed, every block that isn't in use is available.
+pub fn close_all<n>(edit heap: BlockHeap<n>, take tickets: List<Ticket<n>>) {
+  proved require backs(heap, tickets)
+
+  claim every class: Class<n> {
+    heap.available(class) == (old heap).block_count(class) - (old heap).in_use(class)
+  }
+
+  while tickets.pop() is some(ticket) {
+    invariant backs(heap, tickets)
+    invariant every class: Class<n> {
+      heap.block_count(class) == (old heap).block_count(class)
+        and heap.in_use(class) == (old heap).in_use(class)
+    }
+
+    heap.close(take ticket)
+  }
+
+  tickets.drop_empty()
+}
+
 // No two heaps accept the same ticket, or the same block.
 pub fn one_heap_only<n>(heap: BlockHeap<n>, other: BlockHeap<n>) {
   claim heap.is_same_heap(other)
@@ -482,6 +531,7 @@ pub type Use<n> =
 pub fn use_unchecked<n>(edit heap: BlockHeap<n>, edit tickets: List<Ticket<n>>, use: Use<n>) {
   require not tickets.is_empty()
 
+  claim if backs(old heap, old tickets) { backs(heap, tickets) }
   claim match use {
     :bytes(block) | :free(block) => (old heap).has(block)
     :copy_bytes(copying) => is_allowed(old heap, copying)
@@ -539,7 +589,7 @@ pub fn ask<n>(heap: BlockHeap<n>, ticket: Ticket<n>, class: Class<n>, bytes: Siz
 }
 
 // A heap's life: it's made, others use it, I take a path that my description allows, and then I
-// keep a block for a while and free it.
+// keep a block for a while and free or recycle it.
 pub type Story<n> {
   classes: [SizeClass; n],
   earlier: List<Action<n>>,
@@ -547,6 +597,7 @@ pub type Story<n> {
   path: ProofOnly<Path<n>>,
   turns: List<Turn<n>>,
   later: List<Action<n>>,
+  recycled_into: Size?,
   last_use: Use<n>,
 }
   claim allows(@description, @path)
@@ -563,7 +614,7 @@ fn from_the_start<n>(story: Story<n>) {
   _ = report?.unused_bytes()
   if heap.allocate(Class<n>.at(0)) is some(block) {
     keep(edit heap, edit others, block, story.later)
-    free_for_good(edit heap, edit others, block, story.later)
+    free_for_good(edit heap, edit others, block, story.recycled_into, story.later)
   }
 
   if heap.allocate(Class<n>.at(0)) is some(mine) and heap.block_at(mine.class, 0) is some(target) {
@@ -571,8 +622,7 @@ fn from_the_start<n>(story: Story<n>) {
   }
 
   if not others.is_empty() { use_unchecked(edit heap, edit others, story.last_use) }
-  while others.pop() is some(ticket) { heap.close(take ticket) }
-  others.drop_empty()
+  close_all(edit heap, take others)
 }
 
 // Calls each generic function that has claims, since only those that are called are proved.
@@ -584,6 +634,7 @@ fn call_everything<n>(story: Story<n>) {
   class = heap.class_for(1) else return
   plan = Plan.block(class)
   describe(class, [plan], 1, plan)
+  _ = only_draw(class, [plan, Plan<n>.nothing()], 1, plan)
   ticket = heap.reserve(plan)
   ask(heap, ticket, class, 1, 1)
   heap.close(take ticket)

@@ -148,3 +148,13 @@ proof fn repeat_is_covered<n>(at_most: Size, body: Description<n>, pass: Plan<n>
     if path is :steps(steps) { levels_of_passes(steps, pass, class) }
   }
 }
+
+proof fn highest_is_sum<n>(plans: [Plan<n>], class: Class<n>) {
+  require every plan in plans { only_draws(plan, class) }
+
+  claim highest(plans, class.index) == plans.sum(plan => Int(plan.need(class)))
+  claim total(plans, class.index) == highest(plans, class.index)
+  decreases plans.size
+
+  if not plans.is_empty() { highest_is_sum(plans[..plans.size - 1], class) }
+}
