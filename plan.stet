@@ -79,14 +79,9 @@ pub fn Plan.sequence<n>(steps: [Plan<n>]) -> Plan<n> fails TooManyBlocks {
 
   var plan = Plan<n>.nothing()
   for index in 0..n {
-    invariant every done in 0..index {
-      plan.needs[done] == highest(steps, done) and plan.ends[done] == total(steps, done)
-    }
-
     var need = i128(0), level = i128(0)
     for at, step in steps {
       invariant need == highest(steps[..at], index) and level == total(steps[..at], index)
-      invariant level <= need
 
       need = max(need, level + step.needs[index])
       level += step.ends[index]

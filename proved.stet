@@ -498,10 +498,6 @@ pub fn close_all<n>(edit heap: BlockHeap<n>, take tickets: List<Ticket<n>>) {
 
   while tickets.pop() is some(ticket) {
     invariant backs(heap, tickets)
-    invariant every class: Class<n> {
-      heap.block_count(class) == (old heap).block_count(class)
-        and heap.in_use(class) == (old heap).in_use(class)
-    }
 
     heap.close(take ticket)
   }

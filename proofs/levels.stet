@@ -6,10 +6,7 @@ proof fn peak_of_both(first: [Int], second: [Int]) {
   claim peak_of(first + second) == max(peak_of(first), first.sum() + peak_of(second))
   decreases second.size
 
-  if not second.is_empty() {
-    peak_of_both(first, second[..second.size - 1])
-    prove (first + second)[..first.size + second.size - 1] == first + second[..second.size - 1]
-  }
+  if not second.is_empty() { peak_of_both(first, second[..second.size - 1]) }
 }
 
 proof fn one_more_step<n>(steps: [Path<n>], step: Path<n>, class: Class<n>) {
@@ -19,7 +16,6 @@ proof fn one_more_step<n>(steps: [Path<n>], step: Path<n>, class: Class<n>) {
   claim end(after, class) == end(before, class) + end(step, class)
   claim peak(after, class) == max(peak(before, class), end(before, class) + peak(step, class))
 
-  prove changes(after, class) == changes(before, class) + changes(step, class)
   peak_of_both(changes(before, class), changes(step, class))
 }
 
@@ -33,7 +29,6 @@ proof fn last_step<n>(steps: [Path<n>], class: Class<n>) {
   claim end(after, class) == end(before, class) + end(step, class)
   claim peak(after, class) == max(peak(before, class), end(before, class) + peak(step, class))
 
-  prove steps == steps[..steps.size - 1] + [step]
   one_more_step(steps[..steps.size - 1], step, class)
 }
 
@@ -43,7 +38,6 @@ proof fn stays_below_peak<n>(turns: [Turn<n>], done: Int, path: Path<n>, class: 
   claim my_changes(turns[..done], class).sum() <= peak(path, class)
 
   spec so_far = my_changes(turns[..done], class)
-  prove my_changes(turns, class) == so_far + my_changes(turns[done..], class)
   prove changes(path, class)[..so_far.size] == so_far
 }
 
@@ -54,10 +48,7 @@ proof fn levels_of_recycles<n>(steps: [Path<n>], recycled: Class<n>, class: Clas
   claim end(Path<n>.steps(steps), class) == if class == recycled { -steps.size } else { 0 }
   decreases steps.size
 
-  if not steps.is_empty() {
-    levels_of_recycles(steps[..steps.size - 1], recycled, class)
-    last_step(steps, class)
-  }
+  if not steps.is_empty() { levels_of_recycles(steps[..steps.size - 1], recycled, class) }
 }
 
 proof fn levels_of_steps<n>(steps: [Path<n>], plans: [Plan<n>], class: Class<n>) {

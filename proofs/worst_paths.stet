@@ -15,10 +15,7 @@ proof fn end_of_copies<n>(step: Path<n>, count: Int, class: Class<n>) {
   claim end(Path<n>.steps(copies(step, count)), class) == count * end(step, class)
   decreases count
 
-  if count > 0 {
-    end_of_copies(step, count - 1, class)
-    one_more_step(copies(step, count - 1), step, class)
-  }
+  if count > 0 { end_of_copies(step, count - 1, class) }
 }
 
 proof fn is_witness<n>(description: Description<n>, path: Path<n>, class: Class<n>, level: Int) {
@@ -43,8 +40,6 @@ proof fn recycle_is_tight<n>(count: Size, recycled: Class<n>, whole: Plan<n>) {
       and can_end_at(description, class, whole.ends[class.index])
   } by {
     levels_of_recycles(steps, recycled, class)
-    is_witness(description, Path<n>.steps(steps), class, whole.need(class))
-    is_witness(description, Path<n>.steps(steps), class, whole.ends[class.index])
   }
 }
 
@@ -55,10 +50,6 @@ proof fn option_is_witness<n>(options: List<Description<n>>, at: Int, class: Cla
 
   claim if can_reach(options[at], class, level) { can_reach(description, class, level) }
   claim if can_end_at(options[at], class, level) { can_end_at(description, class, level) }
-
-  prove every path: Path<n> {
-    if allows(options[at], path) { allows(description, path) }
-  }
 }
 
 proof fn alternatives_are_tight<n>(
@@ -85,6 +76,8 @@ proof fn alternatives_are_tight<n>(
       and can_end_at(description, class, whole.ends[class.index])
   } by {
     if plans.is_empty() { is_witness(description, Path<n>.steps([]), class, 0) }
+
+    // The option that climbs highest needn't be the one that ends highest.
     if plans.find_where(plan => plan.need(class) == whole.need(class)) is some(at) {
       option_is_witness(options, at, class, whole.need(class))
     }
@@ -129,10 +122,7 @@ proof fn go_on<n>(
     start_ends_at(parts, count + 1, class, level)
   }
 
-  if start is :steps(steps) {
-    one_more_step(steps, step, class)
-    prove begins(parts, count + 1, Path<n>.steps(steps + [step]))
-  }
+  if start is :steps(steps) { one_more_step(steps, step, class) }
 }
 
 proof fn start_is_tight<n>(parts: [Description<n>], plans: [Plan<n>], count: Int, class: Class<n>) {
@@ -148,17 +138,9 @@ proof fn start_is_tight<n>(parts: [Description<n>], plans: [Plan<n>], count: Int
 
   if count == 0 {
     prove begins(parts, 0, Path<n>.steps([]))
-    prove peak(Path<n>.steps([]), class) == 0 and end(Path<n>.steps([]), class) == 0
   } else {
     spec last = count - 1
-    spec earlier_top = highest(plans[..last], class.index)
-    spec earlier_finish = total(plans[..last], class.index)
     start_is_tight(parts, plans, last, class)
-    prove plans[..count][..last] == plans[..last]
-    prove top == max(earlier_top, earlier_finish + plans[last].need(class))
-    prove finish == earlier_finish + plans[last].ends[class.index]
-    prove can_reach(parts[last], class, plans[last].need(class))
-    prove can_end_at(parts[last], class, plans[last].ends[class.index])
     prove every start: Path<n> {
       every step: Path<n> {
         if begins(parts, last, start) and allows(parts[last], step) {
@@ -185,10 +167,6 @@ proof fn sequence_is_tight<n>(parts: List<Description<n>>, plans: [Plan<n>], who
   spec description = Description<n>.sequence(parts)
 
   claim is_tight(whole, description)
-
-  prove every path: Path<n> {
-    if begins(parts, parts.size, path) { allows(description, path) }
-  }
 
   prove every class: Class<n> {
     can_reach(description, class, whole.need(class))
@@ -219,14 +197,16 @@ proof fn worst_passes<n>(
   spec count = if pass.ends[class.index] > 0 { at_most } else { 0 }
   end_of_copies(rising, count, class)
   prove count * end(rising, class) >= finish
+
+  // This path ends highest.
   is_witness(description, Path<n>.steps(copies(rising, count)), class, finish)
-  if at_most == 0 {
-    is_witness(description, Path<n>.steps([]), class, top)
-  } else {
+  if at_most > 0 {
     spec earlier = max(count - 1, 0)
     end_of_copies(rising, earlier, class)
     one_more_step(copies(rising, earlier), climbing, class)
     prove earlier * end(rising, class) + pass.need(class) >= top
+
+    // This one climbs highest.
     is_witness(description, Path<n>.steps(copies(rising, earlier) + [climbing]), class, top)
   }
 }
@@ -246,8 +226,6 @@ proof fn repeat_is_tight<n>(at_most: Size, body: Description<n>, pass: Plan<n>, 
     can_reach(description, class, whole.need(class))
       and can_end_at(description, class, whole.ends[class.index])
   } by {
-    prove can_reach(body, class, pass.need(class))
-      and can_end_at(body, class, pass.ends[class.index])
     prove every rising: Path<n> {
       every climbing: Path<n> {
         if allows(body, rising)
