@@ -38,62 +38,121 @@ fn main() {
 ```
 That prints `drew 1 of 2 x 64 B, 1 of 3 x 512 B, and left 1088 of 1664 bytes unused`. demo/main.stet is a B+ tree whose inserts never need undoing.
 
+### Rebuilding with one block to spare
+A block that you recycle goes back into your ticket, where nobody else can take it. In each class, a path's *level* starts at 0, rises by one at each draw, and falls by one for each block recycled. A plan needs the highest level that any of its paths reaches. So this moves all 999 nodes of a list in a heap of 1,000 blocks:
+
+```stet
+import me/promised { BlockHeap, Class, Link, Plan, SizeClass }
+
+const node = Class<1>.at(0)
+const node_size = 64
+const length = 999
+
+fn main() {
+  var heap = BlockHeap.new([SizeClass { block_size: node_size, block_count: length + 1 }])
+
+  // Each node starts with a link to the next.
+  var head = Link.nothing()
+  for _ in 0..length {
+    block = heap.allocate(node) else panic("the heap has room")
+    head.store(edit heap.bytes(block), 0)
+    head = block.link()
+  }
+
+  // Each pass draws a block and then recycles one, so this reserves 1.
+  pass = Plan.sequence([Plan.block(node), Plan.recycle(1, node)])
+  var ticket = heap.reserve(Plan.repeat(length, pass)) catch shortage {
+    return Console.print("not started: {shortage}")
+  }
+
+  var next = head, previous = Link.nothing()
+  while heap.follow(next) is some(original) {
+    block = heap.draw(edit ticket, node)
+    heap.copy_bytes(original, 0, block, 0, node_size)
+
+    // The old link is about to give none, so whatever held it needs the new one.
+    if heap.follow(previous) is some(parent) {
+      block.link().store(edit heap.bytes(parent), 0)
+    } else {
+      head = block.link()
+    }
+
+    heap.recycle(edit ticket, original)
+    previous = block.link()
+    next = Link.load(heap.bytes(block), 0)
+  }
+
+  Console.print("{heap.close(take ticket)}")
+}
+```
+That prints `peaked at 1 of 1 x 64 B (drew 999, recycled 999), and left 0 of 64 bytes unused`.
+
+**A plain `free` in place of a described recycle leaves the plan.** The block goes to the heap and not to your ticket, so a later draw may panic. Here the second one would.
+
+### The calls
 | Call | What it does |
 |-|-|
 | `BlockHeap.new(classes)` | Takes all of the heap's memory from the system, and writes to it so that it's really there. |
 | `Class<n>.at(i)`, `heap.class_for(bytes)` | Names a size class by its position, or finds the smallest that fits. |
 | `Plan.block(class)`, `Plan<n>.nothing()` | Describes one block, or none. |
-| `Plan.sequence(plans)` | All of them. It needs the sum in each class. |
+| `Plan.recycle(count, class)` | Describes recycling exactly that many blocks. |
+| `Plan.sequence(plans)` | All of them, in order. Without recycling, it needs the sum in each class. |
 | `Plan.alternatives(plans)` | Any one of them. It needs the largest in each class. |
-| `Plan.repeat(at_most, plan)` | Up to that many passes, each by any path. |
+| `Plan.repeat(at_most, plan)` | Up to that many passes, each by any path. It may make none, so later steps can't count on its recycles. |
 | `heap.reserve(plan)` | Returns a ticket, or fails with a `Shortage` and changes nothing. |
 | `heap.draw(edit ticket, class)` | Returns a block, which isn't cleared. It panics if `ticket.left(class)` is 0, where `try_draw` returns none. |
-| `heap.close(take ticket)` | Gives back what's unused. Its `Report` has `usage(class)`, `reserved_bytes()`, `drawn_bytes()` and `unused_bytes()`. |
+| `heap.recycle(edit ticket, block)` | Frees any block that's in use, and gives the ticket one more of that class. The next draw needn't have the same memory. |
+| `heap.close(take ticket)` | Gives back all that the ticket has left, including recycled blocks. Its `Report` has `usage(class)`, `reserved_bytes()`, `drawn_bytes()`, which is an i128, and `unused_bytes()`. |
+| `report.usage(class)` | Has `reserved`, `drawn`, `recycled`, the `peak` level, `unused()`, which is reserved less peak, and `released()`, which is what closing made available. |
 | `heap.allocate(class)` | Returns a block without a ticket, or none. It never takes a promised one. |
-| `heap.bytes(block)`, `heap.free(block)` | Gives a block's memory to read or change, or frees it. |
+| `heap.bytes(block)`, `heap.free(block)` | Gives a block's memory to read or change, or frees it for anyone to have. |
 | `heap.copy_bytes(from, from_offset, to, to_offset, length)` | Copies between any two blocks, or within one, as if all of the bytes had been read first. It panics if a range isn't inside its block. |
 | `block.link()`, `Link.nothing()` | Makes a link to a block, or one that means "no child" and is all zeros. |
 | `link.store(edit bytes, offset)`, `Link.load(bytes, offset)` | Writes or reads a link's `link_size` bytes, which is 16, at any offset. It panics if they don't fit. |
-| `heap.follow(link)` | Returns the very block that the link was made from, or none if that's been freed since. It never panics, whatever bytes the link was read from. |
+| `heap.follow(link)` | Returns the very block that the link was made from, or none if that's been freed or recycled since. It never panics, whatever bytes the link was read from. |
 | `heap.block_at(class, index)` | Turns a stored `block.index` back into a block, without checking that it's the same one. |
 | `heap.available(class)`, `heap.reserved(class)` | Counts the free blocks that aren't promised, and those that are. |
 
 - A ticket has to be closed on every path, and can't be copied. The compiler sees to both. But a task that's stopped, by a panic or by a limit on its CPU time or memory, loses its ticket. If the heap is shared, those blocks stay reserved for good. To prevent that, keep the ticket inside the lock and give the task a value with a `cleanup`, as tests/stops.tests does.
 - A ticket only covers this heap's blocks, so put `claim never allocates` on your update, as the demo does. In particular, you can't read one block while you change another, and the `copy` that the compiler suggests asks the system for memory. Use `copy_bytes` instead, as the demo's split does: `heap.copy_bytes(full, half, sibling, 0, half)` copies the upper half of a block to the start of another.
 - To refer to one block from another, store a link. A link is only for the heap that made it, and in another heap it may give an unrelated block. A block isn't cleared when it's reused, so store `Link.nothing()` where a new node has no child.
-- If you need four-byte links, store `block.index` and use `block_at`. An index can go stale: once its block is freed, it gives the next owner's. The demo can use them because it never frees a node.
-- A class has at most 2^32 - 1 blocks, so `sequence` and `repeat` fail with `TooManyBlocks` beyond that. Each block takes 12 bytes of bookkeeping.
+- If you need four-byte links, store `block.index` and use `block_at`. An index can go stale: once its block is freed or recycled, it gives the next owner's. The demo can use them because it never frees a node.
+- A class has at most 2^32 - 1 blocks, so `sequence`, `repeat` and `recycle` fail with `TooManyBlocks` if a plan needs more than that, or if every path recycles more than that beyond what it draws. Each block takes 12 bytes of bookkeeping.
 - To share a heap between cores, put it behind a lock, as tests/sharing.tests does. A panic there ends the process, so ask `heap.has(block)` or `heap.issued(ticket)` about anything that you don't trust.
 
 ## Speed
-A draw, an `allocate` or a `free` is a push or a pop on a stack. Reserving and closing take time in proportion to the number of classes, however many blocks are promised. A copy's time depends only on its length, and a link takes constant time to make, store, read or follow. bench/main.stet measured about 3 ns a draw in a small heap, and 20 to 25 ns among ten million scattered blocks, where it misses the cache. Building a plan, reserving, drawing twice, closing and freeing took about 15 ns in all.
+A draw, a recycle, an `allocate` or a `free` is a push or a pop on a stack. Reserving and closing take time in proportion to the number of classes, however many blocks are promised, and a repeat takes no longer to describe for a larger bound. A copy's time depends only on its length, and a link takes constant time to make, store, read or follow. bench/main.stet measured about 3 ns a draw in a small heap, and 20 to 25 ns among ten million scattered blocks, where it misses the cache. Building a plan, reserving, drawing twice, closing and freeing took about 15 ns in all.
 
     stet build bench/main.stet -o tmp/bench && tmp/bench 10000000
 
 ## What's proved
 A proof covers the numbers of classes that it's checked at, and here those are 1, 3 and 100. Other numbers run the same code, and are tested up to 300.
-- If a description is accepted, every draw along any path that it allows gets a block, whatever other callers reserve, draw, close, allocate, free, copy or write in between (proved.stet). None of those calls hangs. This takes calls one at a time, and leaves out the panic when one block has been reused 2^63 times.
-- A sequence needs exactly the sum, alternatives the largest, and a repeat its bound times its body. A reservation sets aside exactly that.
+- If a description is accepted, every draw along any path that it allows gets a block, including those that it counts on recycling, whatever other callers reserve, draw, recycle, close, allocate, free, copy or write in between (proved.stet). None of those calls hangs. This takes calls one at a time, and supposes that each block you recycle is still in use. It leaves out the panics when one block has been reused 2^63 times, or one ticket has had 2^63 blocks of a class.
+- In each class, a plan needs exactly the highest level that one of its paths reaches: no path goes higher, and some path gets there. Alternatives need the largest. Without recycling, a sequence needs exactly the sum, and a repeat its bound times its body. A reservation sets aside exactly what the plan needs.
+- Building a plan fails exactly when it would need 2^32 or more blocks of a class, or every path would end at -2^32 or lower in one.
 - A reservation is refused exactly when some class is short. The heap is then unchanged, and the `Shortage` has the first such class and its numbers.
 - `try_draw` returns none exactly when the ticket has no block left in that class, and `allocate` exactly when the class has none available. Neither changes anything then.
-- A draw takes one block from the ticket's promise, `allocate` takes one from those available, and `free` adds one to those available. The other counts stay as they were, in every class.
-- A block that's given out wasn't in use, and has its class's size. It stays in use and keeps its bytes until someone frees it or writes to it. The heap doesn't know who that is: anyone with the block, its link, or its index and `block_at`, can.
+- A draw takes one block from the ticket's promise, `allocate` takes one from those available, and `free` adds one to those available. A recycle adds one to the ticket and to those reserved, and leaves what's available alone. The other counts stay as they were, in every class.
+- No block is ever lost: once all tickets are closed, every block that isn't in use is available.
+- A block that's given out wasn't in use, and has its class's size. It stays in use and keeps its bytes until someone frees it, recycles it or writes to it. The heap doesn't know who that is: anyone with the block, its link, or its index and `block_at`, can.
 - A copy sets the bytes that it names to what the source held before, even if the ranges overlap. No other byte, block or count changes. It never panics or hangs if both blocks are this heap's and in use, and each range is inside its block.
-- Following a link gives a block exactly when that block is in use and has that link. Once a block is freed, its link gives none for good, whatever other callers do. Sixteen equal bytes, such as zeros, give none.
+- Following a link gives a block exactly when that block is in use and has that link. Once a block is freed or recycled, its link gives none for good, whatever other callers do. Sixteen equal bytes, such as zeros, give none.
 - A stored link reads back the same, and changes only its own 16 bytes. Two links that are read are equal exactly when their bytes are. Making or following a link never panics or hangs, and nor does storing or reading one where it fits.
-- A freed block is refused for good, even once its memory is reused. A call that would read, write, copy or free a freed block or another heap's, use another heap's ticket, draw beyond the plan or copy beyond a block never returns. That two heaps have different identities rests on `tasks.Notify`.
-- Closing gives back exactly what wasn't drawn. The report has the right counts and block size for each class, and the right `unused_bytes()`.
+- A freed or recycled block is refused for good, even once its memory is reused. A call that would read, write, copy, free or recycle such a block or another heap's, use another heap's ticket, draw beyond the plan or copy beyond a block never returns. That two heaps have different identities rests on `tasks.Notify`.
+- Closing gives back exactly what was reserved or recycled and wasn't drawn. The report has the right counts, peak and block size for each class, and the right `unused_bytes()`.
 - `class_for` finds the smallest class that fits, or the first of a tie, and `block_at` finds just the block that's in use at that index.
 - Building a plan never panics or hangs, and nor do `class_for`, `block_at`, `has`, `issued`, `available`, `reserved`, `left`, or `bytes` of a block that's in use. `BlockHeap.new` doesn't panic for classes of up to 2^56 bytes each, though the system may not have the memory.
 
-**Checked by the compiler:** in native code, `reserve`, `draw`, `try_draw`, `close`, `allocate`, `free` and `copy_bytes` never call the system's allocator, and nor does building a plan, making, storing, reading or following a link, `bytes` or any of the questions above. A ticket can't be dropped, copied or altered, and test/misuse.sh sees that this stays so.
+**Checked by the compiler:** in native code, `reserve`, `draw`, `try_draw`, `recycle`, `close`, `allocate`, `free` and `copy_bytes` never call the system's allocator, and nor does building a plan, making, storing, reading or following a link, `bytes` or any of the questions above. A ticket can't be dropped, copied or altered, and test/misuse.sh sees that this stays so.
 
 **Checked on every call:** the misuses above panic, before they change anything.
 
 **Only tested:**
-- **Constant time.** The slowest draw, `try_draw`, `allocate` or `free` takes exactly as many steps in a heap of 50,000 blocks, of 100 classes or of 1 MB blocks as in a heap with one block of one byte (tests/steps.tests). In a built program, draws from 4 million blocks may take at most ten times as long as draws from 100 (test/timing.stet). A link's calls, and a copy of 16 bytes, also take the same steps in small heaps and large ones, and a short copy in a 64 MB block may take at most ten times as long as in a small one (test/large_copy.stet).
+- **Constant time.** The slowest draw, `try_draw`, recycle, `allocate` or `free` takes exactly as many steps in a heap of 50,000 blocks, of 100 classes or of 1 MB blocks as in a heap with one block of one byte (tests/steps.tests), and a repeat takes as many to describe for a bound of 2^56 as for 1. In a built program, draws from 4 million blocks may take at most ten times as long as draws from 100 (test/timing.stet). A link's calls, and a copy of 16 bytes, also take the same steps in small heaps and large ones, and a short copy in a 64 MB block may take at most ten times as long as in a small one (test/large_copy.stet).
 - **That the memory is real.** A heap of 180 MB is resident as soon as it's made, and drawing and writing all of it adds nothing, to within 4 MB (test/resident.stet). What's proved is only that a new heap's blocks aren't filled with zeros, which a system would hand out on credit.
-- That a block which nobody has written holds one byte repeated, and so no link.
+- That a block which nobody has written holds one byte repeated, and so no link, and that a recycled block's bytes aren't cleared.
 - Use from several cores, what a stopped task leaves behind, which class a `TooManyBlocks` names, `reserved_bytes()` and `drawn_bytes()` on their own, and the wording of reports and failures.
 
-The tests also compare plans with a list of every path's totals, and the heap with a plain model.
+The tests also compare plans with a list of every level that their paths reach, and the heap with a plain model. One check is too slow for the gate, and takes a ticket past 2^32 draws and recycles:
+
+    stet build slow/long_ticket.stet -o tmp/long_ticket && tmp/long_ticket
