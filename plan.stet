@@ -79,18 +79,27 @@ pub fn Plan.sequence<n>(steps: [Plan<n>]) -> Plan<n> fails TooManyBlocks {
 
   var plan = Plan<n>.nothing()
   for index in 0..n {
-    var need = i128(0), level = i128(0)
-    for at, step in steps {
-      invariant need == highest(steps[..at], index) and level == total(steps[..at], index)
-
-      need = max(need, level + step.needs[index])
-      level += step.ends[index]
-    }
-
-    plan.set(index, need, end: level)
+    (need, end) = climb(steps, index)
+    plan.set(index, need, end)
   }
 
   plan
+}
+
+// Returns the highest level that the steps can reach in one class, and the highest they can end at.
+// On the way, the level may go far beyond what a plan can hold.
+fn climb<n>(steps: [Plan<n>], index: Size) -> (i128, i128) {
+  require index < n
+
+  claim result.0 == highest(steps, index) and result.1 == total(steps, index)
+
+  var need = i128(0), level = i128(0)
+  for step in steps {
+    need = max(need, level + step.needs[index])
+    level += step.ends[index]
+  }
+
+  (need, level)
 }
 
 // Follows any one of the options.

@@ -3,7 +3,6 @@
 
 pub module
 
-import arrays
 import tasks
 import ./class
 import ./link
@@ -165,15 +164,13 @@ pub fn BlockHeap.reserve<n>(edit self, plan: Plan<n>) -> Ticket<n> fails Shortag
     if needed > available { fail Shortage { class_index: index, needed, available } }
   }
 
-  for index, needed in plan.needs { @pools[index].reserve(needed) }
-
-  Ticket {
-    heap: @id,
-    reserved: plan.needs,
-    remaining: plan.needs,
-    received: arrays.map(plan.needs, needed => Int(needed)),
-    fewest: plan.needs,
+  var received = [0; n]
+  for index, needed in plan.needs {
+    @pools[index].reserve(needed)
+    received[index] = needed
   }
+
+  Ticket { heap: @id, reserved: plan.needs, remaining: plan.needs, received, fewest: plan.needs }
 }
 
 // Whether these are one heap, perhaps at two different times.
