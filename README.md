@@ -103,7 +103,7 @@ That prints `peaked at 1 of 1 x 64 B (drew 999, recycled 999), and left 0 of 64 
 | `heap.draw(edit ticket, class)` | Returns a block, which isn't cleared. It panics if `ticket.left(class)` is 0, where `try_draw` returns none. |
 | `heap.recycle(edit ticket, block)` | Frees any block that's in use, and gives the ticket one more of that class. The next draw needn't have the same memory. |
 | `heap.close(take ticket)` | Gives back all that the ticket has left, including recycled blocks. Its `Report` has `usage(class)`, `reserved_bytes()`, `drawn_bytes()`, which is an i128, and `unused_bytes()`. |
-| `report.usage(class)` | Has `reserved`, `drawn`, `recycled`, the `peak` level, `unused()`, which is reserved less peak, and `released()`, which is what closing made available. |
+| `report.usage(class)` | Has `reserved`, `drawn`, `recycled`, the `peak` level, `unused()`, which is reserved less peak, and `released`, which is what closing made available. |
 | `heap.allocate(class)` | Returns a block without a ticket, or none. It never takes a promised one. |
 | `heap.bytes(block)`, `heap.free(block)` | Gives a block's memory to read or change, or frees it for anyone to have. |
 | `heap.copy_bytes(from, from_offset, to, to_offset, length)` | Copies between any two blocks, or within one, as if all of the bytes had been read first. It panics if a range isn't inside its block. |

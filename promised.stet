@@ -291,7 +291,7 @@ pub inline fn BlockHeap.close<n>(edit self, take ticket: Ticket<n>) -> ignorable
   }
 
   claim every class: Class<n> {
-    result.usage(class).released() == (old ticket).left(class)
+    result.usage(class).released == (old ticket).left(class)
       and result.usage(class).reserved == (old ticket).promised(class)
       and result.usage(class).recycled == (old ticket).recycled(class)
       and result.usage(class).peak == (old ticket).peak(class)
@@ -307,7 +307,8 @@ pub inline fn BlockHeap.close<n>(edit self, take ticket: Ticket<n>) -> ignorable
   }
 
   Ticket { reserved, remaining, received, fewest, .. } = take ticket
-  var classes = [Usage { block_size: 0, reserved: 0, drawn: 0, recycled: 0, peak: 0 }; n]
+  var classes =
+    [Usage { block_size: 0, reserved: 0, drawn: 0, recycled: 0, peak: 0, released: 0 }; n]
   for index, left in remaining {
     @pools[index].unreserve(left)
     classes[index] = Usage {
@@ -316,6 +317,7 @@ pub inline fn BlockHeap.close<n>(edit self, take ticket: Ticket<n>) -> ignorable
       drawn: received[index] - left,
       recycled: received[index] - reserved[index],
       peak: reserved[index] - min(fewest[index], left),
+      released: left,
     }
   }
 

@@ -11,17 +11,13 @@ pub data Usage {
 
   // The most that its draws were ever ahead of its recycles.
   peak: u32,
-}
-  where drawn >= 0
-    and recycled >= 0
-    and drawn - recycled <= peak <= reserved
-    and recycled - drawn <= u32.max_value() - reserved
+
+  // How many blocks closing made available, including recycled ones.
+  released: u32,
+} where peak <= reserved
 
 // How many of the reserved blocks were never needed.
 pub fn Usage.unused(self) -> u32 { @reserved - @peak }
-
-// How many blocks closing made available, including recycled ones.
-pub fn Usage.released(self) -> u32 { u32(@recycled - @drawn + @reserved) }
 
 pub data Report<n> { classes: [Usage; n] }
 
@@ -37,9 +33,9 @@ pub fn Report.drawn_bytes<n>(self) -> i128 {
 }
 
 pub fn Report.unused_bytes<n>(self) -> Int {
-  claim result == @classes.sum(usage => usage.unused() * usage.block_size)
+  claim result == @classes.sum(usage => (usage.reserved - usage.peak) * usage.block_size)
 
-  @reserved_bytes() - @classes.sum(usage => usage.peak * usage.block_size)
+  @classes.sum(usage => usage.unused() * usage.block_size)
 }
 
 Report<n> is Shown {
@@ -59,6 +55,6 @@ Report<n> is Shown {
 fn drawn_text(usage: Usage) -> Text { "{usage.drawn} of {usage.reserved} x {usage.block_size} B" }
 
 fn peak_text(usage: Usage) -> Text {
-  Usage { block_size, reserved, drawn, recycled, peak } = usage
+  Usage { block_size, reserved, drawn, recycled, peak, .. } = usage
   "{peak} of {reserved} x {block_size} B (drew {drawn}, recycled {recycled})"
 }

@@ -22,5 +22,7 @@ fn main() {
   }
 
   if report.drawn_bytes() != 64 * passes { panic("{report.drawn_bytes()} bytes were drawn") }
-  if heap.available(only) != 1 { panic("the block didn't come back") }
+  if report.usage(only).released != 1 or heap.available(only) != 1 {
+    panic("the block didn't come back")
+  }
 }

@@ -93,6 +93,7 @@ fn check_promises<n>() {
       drawn: index,
       recycled: 0,
       peak: u32(index),
+      released: 1,
     }
   }
 
@@ -125,6 +126,7 @@ fn check_recycling<n>() {
       drawn: index + 1,
       recycled: index + 2,
       peak: 0,
+      released: 1,
     }
   }
 }

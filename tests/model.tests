@@ -46,7 +46,7 @@ fn Promise.compare(self, usage: Usage, class: Class<3>) {
   expect usage.drawn == @calls.count(call => call == :draw(class))
   expect usage.recycled == @calls.count(call => call == :recycle(class))
   expect usage.unused() == count_of(@reserved, class) - peak
-  expect usage.released() == count_of(@owed, class)
+  expect usage.released == count_of(@owed, class)
 }
 
 fn Model.owed(self, class: Class<3>) -> Int {

@@ -47,7 +47,7 @@ test "999 blocks are rebuilt with one to spare, and nobody else ever gets it" {
   report = heap.close(take ticket)
   for number, block in rebuilt { expect heap.bytes(block).load_le32(0) == number }
   expect originals.all(block => heap.follow(block.link()) is none)
-  expect report.usage(node).released() == 1 and heap.available(node) == 1
+  expect report.usage(node).released == 1 and heap.available(node) == 1
   expect "{report}"
     == "peaked at 1 of 1 x 64 B (drew 999, recycled 999), and left 0 of 64 bytes unused"
 }
@@ -62,7 +62,7 @@ test "a full heap accepts a plan that recycles before it draws" {
 
   for _ in 0..2 { _ = heap.draw(edit ticket, node) }
   report = heap.close(take ticket)
-  expect report.usage(node).released() == 1 and heap.available(node) == 1
+  expect report.usage(node).released == 1 and heap.available(node) == 1
   expect "{report}" == "peaked at 0 of 0 x 64 B (drew 2, recycled 3), and left 0 of 0 bytes unused"
 }
 
@@ -84,9 +84,10 @@ test "a report compares the peak with what was reserved" {
   _ = heap.draw(edit ticket, page)
   report = heap.close(take ticket)
   (nodes, pages) = (report.usage(node), report.usage(page))
-  expect nodes == Usage { block_size: 64, reserved: 2, drawn: 4, recycled: 4, peak: 1 }
-  expect pages == Usage { block_size: 512, reserved: 3, drawn: 1, recycled: 0, peak: 1 }
-  expect (nodes.unused(), nodes.released(), pages.unused(), pages.released()) == (1, 2, 2, 2)
+  expect nodes == Usage { block_size: 64, reserved: 2, drawn: 4, recycled: 4, peak: 1, released: 2 }
+  expect pages
+    == Usage { block_size: 512, reserved: 3, drawn: 1, recycled: 0, peak: 1, released: 2 }
+  expect nodes.unused() == 1 and pages.unused() == 2
   expect (report.reserved_bytes(), report.drawn_bytes(), report.unused_bytes()) == (1664, 768, 1088)
   expect "{report}"
     == "peaked at 1 of 2 x 64 B (drew 4, recycled 4), 1 of 3 x 512 B (drew 1, recycled 0), "
@@ -104,7 +105,7 @@ test "a block can be recycled into another ticket, which then holds more than it
 
   expect "{heap.close(take giver)}" == "drew 1 of 1 x 64 B, and left 0 of 64 bytes unused"
   report = heap.close(take taker)
-  expect report.usage(node).released() == 2 and heap.available(node) == 3
+  expect report.usage(node).released == 2 and heap.available(node) == 3
   expect "{report}"
     == "peaked at 0 of 1 x 64 B (drew 0, recycled 1), and left 64 of 64 bytes unused"
 }

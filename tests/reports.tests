@@ -8,7 +8,7 @@ test "a report compares what was drawn with what was reserved" {
   report = heap.close(take ticket)
 
   expect report.usage(small)
-    == Usage { block_size: 16, reserved: 3, drawn: 2, recycled: 0, peak: 2 }
+    == Usage { block_size: 16, reserved: 3, drawn: 2, recycled: 0, peak: 2, released: 1 }
   expect report.usage(medium).unused() == 0 and report.usage(large).unused() == 1
   expect (report.reserved_bytes(), report.drawn_bytes(), report.unused_bytes()) == (560, 288, 272)
   expect "{report}" == "drew 2 of 3 x 16 B, 1 of 2 x 256 B, and left 272 of 560 bytes unused"
@@ -48,8 +48,15 @@ test "an empty plan's report says so" {
 test "a report's totals are right beyond 32 bits" {
   report = Report<2> {
     classes: [
-      Usage { block_size: 5 << 30, reserved: 3, drawn: 2, recycled: 0, peak: 2 },
-      Usage { block_size: 16, reserved: 0xffff_ffff, drawn: 1 << 31, recycled: 0, peak: 1 << 31 },
+      Usage { block_size: 5 << 30, reserved: 3, drawn: 2, recycled: 0, peak: 2, released: 1 },
+      Usage {
+        block_size: 16,
+        reserved: 0xffff_ffff,
+        drawn: 1 << 31,
+        recycled: 0,
+        peak: 1 << 31,
+        released: (1 << 31) - 1,
+      },
     ],
   }
 
@@ -58,17 +65,18 @@ test "a report's totals are right beyond 32 bits" {
   expect report.unused_bytes() == (37 << 30) - 16
 }
 
-test "a report's counts are right beyond 32 bits, and its bytes drawn beyond 64" {
+test "a report's bytes drawn are right beyond 64 bits" {
   usage = Usage {
     block_size: 1 << 32,
     reserved: 3,
     drawn: 1 << 40,
     recycled: (1 << 40) + 5,
     peak: 1,
+    released: 8,
   }
 
   report = Report<1> { classes: [usage] }
-  expect usage.unused() == 2 and usage.released() == 8
+  expect usage.unused() == 2
   expect report.drawn_bytes() == i128(1) << 72
   expect report.reserved_bytes() == 3 << 32 and report.unused_bytes() == 2 << 32
 }
