@@ -117,7 +117,7 @@ That prints `peaked at 1 of 1 x 64 B (drew 999, recycled 999), and left 0 of 64 
 - A ticket only covers this heap's blocks, so put `claim never allocates` on your update, as the demo does. In particular, you can't read one block while you change another, and the `copy` that the compiler suggests asks the system for memory. Use `copy_bytes` instead, as the demo's split does: `heap.copy_bytes(full, half, sibling, 0, half)` copies the upper half of a block to the start of another.
 - To refer to one block from another, store a link. A link is only for the heap that made it, and in another heap it may give an unrelated block. A block isn't cleared when it's reused, so store `Link.nothing()` where a new node has no child.
 - If you need four-byte links, store `block.index` and use `block_at`. An index can go stale: once its block is freed or recycled, it gives the next owner's. The demo can use them because it never frees a node.
-- A class has at most 2^32 - 1 blocks, so `sequence`, `repeat` and `recycle` fail with `TooManyBlocks` if a plan needs more than that, or if every path recycles more than that beyond what it draws. Each block takes 12 bytes of bookkeeping.
+- A class has at most 2^32 - 1 blocks, so `sequence`, `repeat` and `recycle` fail with `TooManyBlocks` if a plan needs 2^32 or more of a class, or if every path ends at a level of -2^32 or lower in one. Many draws alone don't make a plan too large. Each block takes 12 bytes of bookkeeping.
 - To share a heap between cores, put it behind a lock, as tests/sharing.tests does. A panic there ends the process, so ask `heap.has(block)` or `heap.issued(ticket)` about anything that you don't trust.
 
 ## Speed
@@ -129,7 +129,7 @@ A draw, a recycle, an `allocate` or a `free` is a push or a pop on a stack. Rese
 A proof covers the numbers of classes that it's checked at, and here those are 1, 3 and 100. Other numbers run the same code, and are tested up to 300.
 - If a description is accepted, every draw along any path that it allows gets a block, including those that it counts on recycling, whatever other callers reserve, draw, recycle, close, allocate, free, copy or write in between (proved.stet). None of those calls hangs. This takes calls one at a time, and supposes that each block you recycle is still in use. It leaves out the panics when one block has been reused 2^63 times, or one ticket has had 2^63 blocks of a class.
 - In each class, a plan needs exactly the highest level that one of its paths reaches: no path goes higher, and some path gets there. Alternatives need the largest. Without recycling, a sequence needs exactly the sum, and a repeat its bound times its body. A reservation sets aside exactly what the plan needs.
-- Building a plan fails exactly when it would need 2^32 or more blocks of a class, or every path would end at -2^32 or lower in one.
+- Building a plan fails exactly when, in some class, the need that's worked out from its parts is 2^32 or more, or the highest level that it can end at is -2^32 or lower.
 - A reservation is refused exactly when some class is short. The heap is then unchanged, and the `Shortage` has the first such class and its numbers.
 - `try_draw` returns none exactly when the ticket has no block left in that class, and `allocate` exactly when the class has none available. Neither changes anything then.
 - A draw takes one block from the ticket's promise, `allocate` takes one from those available, and `free` adds one to those available. A recycle adds one to the ticket and to those reserved, and leaves what's available alone. The other counts stay as they were, in every class.
