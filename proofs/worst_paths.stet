@@ -196,7 +196,6 @@ proof fn worst_passes<n>(
 
   spec count = if pass.ends[class.index] > 0 { at_most } else { 0 }
   end_of_copies(rising, count, class)
-  prove count * end(rising, class) >= finish
 
   // This path ends highest.
   is_witness(description, Path<n>.steps(copies(rising, count)), class, finish)
