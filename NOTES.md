@@ -1,13 +1,13 @@
 # Notes
 
 ## Open questions
-None.
+- **What should emptying a heap do while a ticket is open?** The request says that no block is reserved afterwards, but that would take back a promise, against rules 1 and 5. So `free_all` frees every block in use, and leaves each open ticket what it had left. A ticket that a stopped task lost counts as open. The blocks that an open ticket drew or meant to recycle are freed like any others, so an update that's under way can't go on using or recycling them. The other choice is to refuse while any ticket is open, but one lost ticket would then stop the heap from ever being emptied.
 
 ## Rules that must always hold
 1. Once my description is accepted, any path that it allows gets all of its blocks, including those it counts on recycling, whatever other callers do or recycle.
 2. In each class, a plan reserves exactly the highest level that one of its paths reaches: never less, and never more. A level starts at 0, rises by one at each draw, and falls by one for each block recycled. So alternatives reserve the larger need, and without recycling, sequences reserve the sum and a repeat reserves its bound times its body.
 3. I'm refused only if some class really is short, and a refusal leaves the heap unchanged.
-4. Nobody else is given my block, or any of its bytes, until I free or recycle it. `block_at` is the one unchecked way around this: a stale index gives the next owner's block.
+4. Nobody else is given my block, or any of its bytes, until I free or recycle it, or the heap is emptied. `block_at` is the one unchecked way around this: a stale index gives the next owner's block.
 5. Closing my ticket gives back exactly what I reserved or recycled and didn't draw, and the report says how much that was.
 6. A draw or a recycle takes constant time, and never asks the system for memory.
 7. A copy changes just the bytes that I named, to what the source held before. No other byte, block or count changes.
@@ -15,6 +15,8 @@ None.
 9. Neither copying nor using a link can run out of memory.
 10. Recycling never changes how many blocks anyone else can draw, reserve or allocate.
 11. No block is ever lost: once all tickets are closed, every block that isn't in use is available.
+12. Emptying a heap never asks the system for memory.
+13. The count that emptying gives is exactly the number of blocks that it freed.
 
 ## Other rules
 - Whoever makes a heap chooses its classes, and gives each a fixed number of blocks. Memory never moves from one class to another.
@@ -34,10 +36,11 @@ None.
 - A freed block's `link()` isn't a misuse, and gives a link that leads nowhere.
 - A link doesn't know its heap, and isn't a secret. Another heap's link, or bytes that were made up to match, may give a block.
 - A plain `free` gives a block back to the heap, and not to the ticket that drew it. So unless it recycles, a plan counts every draw, even of a block that's freed again before the ticket is closed. A plain `free` in place of a described recycle leaves the plan.
+- Emptying a heap gives a plain `free` to every block in use, in every class, whoever drew or allocated it. So no byte is cleared, and no old handle or link works again. If no ticket is open, every block is then available and none is reserved. Its time grows with the number of blocks that the heap has, and not with their size.
 - An empty sequence or an empty list of alternatives needs nothing, and even a full heap accepts it.
 - A `Shortage` names the first class that was short.
 - Classes may be in any order, and may have the same size or no blocks. `class_for` goes by size alone and takes the first of a tie. A class that's short never borrows from a larger one.
 - The number of classes is fixed when the program is compiled, and can't be over 20,000. Thousands already make a build slow.
 - A class or a plan is only positions and counts, so it works with any heap that has that many classes.
-- `free` and `recycle` panic once one block has been reused 2^63 times, since its old handles and links could then be mistaken for new ones. `recycle` also panics once one ticket has had 2^63 blocks of a class, since its report couldn't count them. Either would take centuries.
+- `free`, `free_all` and `recycle` panic once one block has been reused 2^63 times, since its old handles and links could then be mistaken for new ones. `recycle` also panics once one ticket has had 2^63 blocks of a class, since its report couldn't count them. Either would take centuries.
 - A heap that's too large for the machine stops the program in `BlockHeap.new`, as any other allocation would.
