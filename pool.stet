@@ -103,6 +103,18 @@ pub fn Pool.free(edit self, index: u32) {
   @free_count += 1
 }
 
+// Frees every block that's in use, and returns how many there were.
+pub fn Pool.free_all(edit self) -> Int {
+  var freed = 0
+  for index in reverse 0..u32(@generations.size) {
+    if @generation_in_use(index) is none { continue }
+    @free(index)
+    freed += 1
+  }
+
+  freed
+}
+
 // This has a name so that claims can allow this one panic, and no other.
 pub fn worn_out() -> never { panic("one block has been reused 2^63 times") }
 

@@ -373,6 +373,17 @@ pub fn BlockHeap.free<n>(edit self, block: Block<n>) {
   @pools[block.class.index].free(block.index)
 }
 
+// Empties the heap, as if each block in use had been given to `free`, and returns how many there
+// were. It takes back no promise: an open ticket can still draw all that it has left.
+pub fn BlockHeap.free_all<n>(edit self) -> ignorable Int {
+  claim never allocates
+
+  var freed = 0
+  for edit pool in @pools { freed += pool.free_all() }
+
+  freed
+}
+
 // Returns a block's memory itself, which you can change if you can change the heap. It panics if
 // the block was freed or is another heap's.
 pub fn BlockHeap.bytes<n>(self, block: Block<n>) -> edit [u8] {

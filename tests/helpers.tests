@@ -60,3 +60,17 @@ pub fn four_block_heap() -> BlockHeap<2> {
 pub fn must_allocate<n>(edit heap: BlockHeap<n>, class: Class<n>) -> Block<n> {
   heap.allocate(class) else panic("class {class.index} has no block available")
 }
+
+pub const node = Class<2>.at(0)
+pub const page = Class<2>.at(1)
+
+pub fn heap_of(nodes: u32, pages: u32 = 0) -> BlockHeap<2> {
+  BlockHeap.new([
+    SizeClass { block_size: 64, block_count: nodes },
+    SizeClass { block_size: 512, block_count: pages },
+  ])
+}
+
+pub fn allocate_nodes(edit heap: BlockHeap<2>, count: Size) -> List<Block<2>> {
+  List.filled_by(count, _ => must_allocate(edit heap, node))
+}

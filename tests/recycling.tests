@@ -2,24 +2,10 @@ import promised { Block, BlockHeap, Class, Plan, SizeClass, Usage }
 import runtime
 import sim
 import tasks
-import ./helpers { must_allocate, refusal }
-
-const node = Class<2>.at(0)
-const page = Class<2>.at(1)
+import ./helpers { allocate_nodes, heap_of, must_allocate, node, page, refusal }
 
 const draw_node = Plan.block(node)
 const recycle_node = Plan.recycle(1, node)
-
-fn heap_of(nodes: u32, pages: u32 = 0) -> BlockHeap<2> {
-  BlockHeap.new([
-    SizeClass { block_size: 64, block_count: nodes },
-    SizeClass { block_size: 512, block_count: pages },
-  ])
-}
-
-fn allocate_nodes(edit heap: BlockHeap<2>, count: Size) -> List<Block<2>> {
-  List.filled_by(count, _ => must_allocate(edit heap, node))
-}
 
 fn expect_others_refused(edit heap: BlockHeap<2>) {
   expect heap.allocate(node) is none and refusal(edit heap, draw_node) is not none

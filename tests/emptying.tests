@@ -1,0 +1,142 @@
+import promised { BlockHeap, Plan }
+import runtime
+import sim
+import tasks
+import ./helpers { allocate_nodes, heap_of, must_allocate, node, page, refusal }
+
+const draw_node = Plan.block(node)
+
+fn expect_all_available(heap: BlockHeap<2>, nodes: u32, pages: u32 = 0) {
+  expect heap.available(node) == nodes and heap.available(page) == pages
+  expect heap.reserved(node) == 0 and heap.reserved(page) == 0
+}
+
+test "emptying frees the blocks of every class, and finds none the second time" {
+  var heap = heap_of(4, 2)
+  _ = allocate_nodes(edit heap, 3)
+  _ = must_allocate(edit heap, page)
+  expect heap.free_all() == 4
+  expect_all_available(heap, 4, 2)
+  expect heap.free_all() == 0
+  expect_all_available(heap, 4, 2)
+}
+
+test "emptying a new heap frees nothing, and a class with no blocks keeps its size" {
+  var heap = heap_of(5, 0)
+  expect heap.free_all() == 0
+  expect_all_available(heap, 5, 0)
+  expect heap.class_for(100) == page
+}
+
+test "the handles, links and indexes of emptied blocks give nothing" {
+  var heap = heap_of(3)
+  var ticket = heap.reserve(Plan.repeat(2, draw_node))
+  a = heap.draw(edit ticket, node)
+  b = heap.draw(edit ticket, node)
+  heap.close(take ticket)
+  expect heap.free_all() == 2
+  for block in [a, b] {
+    expect not heap.has(block) and heap.follow(block.link()) is none
+    expect heap.block_at(node, block.index) is none
+  }
+}
+
+type Misuse = free | read | recycle
+
+// The plan counts on recycling the block, but that doesn't keep it from being freed.
+fn commit(misuse: Misuse) {
+  var heap = heap_of(1)
+  block = must_allocate(edit heap, node)
+  var ticket = heap.reserve(Plan.sequence([Plan.recycle(1, node), draw_node]))
+  heap.free_all()
+  match misuse {
+    :free => heap.free(block)
+    :read => _ = heap.bytes(block)[0]
+    :recycle => heap.recycle(edit ticket, block)
+  }
+
+  panic("the misuse was accepted")
+}
+
+test "freeing, reading or recycling an emptied block panics" {
+  sim.allow_panics(1)
+  misuse = each(Misuse.all)
+  expect tasks.isolated(() => commit(misuse)) fails tasks.StopReport { .. }
+  expect runtime.last_stop()?.kind == "Requires"
+}
+
+test "an earlier job's handles and links never give a later job's blocks" {
+  var heap = heap_of(3)
+  var stale = allocate_nodes(edit heap, 3)
+  for _ in 0..3 {
+    expect heap.free_all() == 3
+    fresh = allocate_nodes(edit heap, 3)
+    expect stale.all(block => not heap.has(block) and heap.follow(block.link()) is none)
+    stale.extend(fresh)
+  }
+}
+
+test "a full heap accepts its largest plan once it's emptied" {
+  var heap = heap_of(1000)
+  _ = allocate_nodes(edit heap, 1000)
+  plan = Plan.repeat(1000, draw_node)
+  expect refusal(edit heap, plan) is not none
+  expect heap.free_all() == 1000
+
+  var ticket = heap.reserve(plan)
+  indexes = List.filled_by(1000, _ => heap.draw(edit ticket, node).index)
+  report = heap.close(take ticket)
+  expect Set.of(indexes).size == 1000
+  expect "{report}" == "drew 1000 of 1000 x 64 B, and left 0 of 64000 bytes unused"
+  expect heap.free_all() == 1000
+}
+
+test "blocks that were already freed or recycled aren't counted" {
+  var heap = heap_of(6)
+  blocks = allocate_nodes(edit heap, 4)
+  heap.free(blocks[0])
+  var ticket = heap.reserve(Plan.recycle(1, node))
+  heap.recycle(edit ticket, blocks[1])
+  heap.close(take ticket)
+  expect heap.free_all() == 2
+  expect_all_available(heap, 6)
+}
+
+test "emptying doesn't clear a block's bytes" {
+  var heap = heap_of(1)
+  first = must_allocate(edit heap, node)
+  heap.bytes(first).fill(7)
+  expect heap.free_all() == 1
+  second = must_allocate(edit heap, node)
+  expect heap.bytes(second) == [7; 64]
+}
+
+test "emptying one heap leaves another alone" {
+  var first = heap_of(1), second = heap_of(1)
+  _ = must_allocate(edit first, node)
+  block = must_allocate(edit second, node)
+  second.bytes(block).fill(7)
+  expect first.free_all() == 1
+  expect second.has(block) and second.bytes(block) == [7; 64]
+  expect second.follow(block.link()) == block
+}
+
+test "an open ticket loses the blocks that it drew, and keeps those that it has left" {
+  var heap = heap_of(5)
+  var ticket = heap.reserve(Plan.repeat(3, draw_node))
+  drawn = heap.draw(edit ticket, node)
+  spare = allocate_nodes(edit heap, 2)
+  heap.recycle(edit ticket, spare[0])
+  expect heap.free_all() == 2
+  expect not heap.has(drawn) and ticket.left(node) == 3
+  expect heap.available(node) == 2 and heap.reserved(node) == 3
+
+  // The next job takes all that it can get, and the ticket still has its three.
+  theirs = allocate_nodes(edit heap, 2)
+  expect heap.allocate(node) is none
+  mine = List.filled_by(2, _ => heap.draw(edit ticket, node))
+  expect Set.of((theirs + mine).map(block => block.index)).size == 4
+  expect heap.close(take ticket).usage(node).released == 1
+  expect heap.free_all() == 4
+  expect_all_available(heap, 5)
+}
