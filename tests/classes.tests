@@ -138,6 +138,28 @@ test "plans and tickets recycle in every class" {
   check_recycling<300>()
 }
 
+// Class i has i + 1 blocks in use, and the free one is its first.
+fn check_emptying<n>() {
+  var heap = graded_heap<n>()
+  for index, class in all_classes<n>() {
+    blocks = List.filled_by(index + 2, _ => must_allocate(edit heap, class))
+    heap.free(blocks[0])
+  }
+
+  expect heap.free_all() == n * (n + 1) / 2
+  for index, class in all_classes<n>() {
+    expect heap.available(class) == index + 2 and heap.reserved(class) == 0
+    expect heap.class_for(8 * index + 1) == class
+  }
+}
+
+test "emptying reaches every class" {
+  check_emptying<1>()
+  check_emptying<5>()
+  check_emptying<40>()
+  check_emptying<300>()
+}
+
 // Each class's first block has the same index and generation, so only the class tells them apart.
 fn check_links_and_copies<n>() {
   var heap = BlockHeap.new([SizeClass { block_size: 2 * link_size, block_count: 1 }; n])

@@ -175,15 +175,30 @@ fn Model.run(edit self, edit heap: BlockHeap<3>, edit tickets: List<Ticket<3>>, 
   }
 }
 
-test "a heap agrees with plain lists" (capacities: [Capacity; 3], steps: List<Step>) {
+// Every block in use is freed, and every promise stays as it is.
+fn Model.free_all(edit self, edit heap: BlockHeap<3>) {
+  expect heap.free_all() == @in_use.size
+  @freed.extend(@in_use.map(marked => marked.block))
+  @in_use.clear()
+}
+
+// The heap is emptied between jobs, which may leave tickets open.
+fn check_jobs(capacities: [Capacity; 3], jobs: [List<Step>]) {
   var heap = heap_with(capacities[0], capacities[1], capacities[2])
   var model = Model { capacities }, tickets = List<Ticket<3>>()
-  for step in steps {
-    model.run(edit heap, edit tickets, step)
-    model.compare(heap)
-  }
+  for number, steps in jobs {
+    if number > 0 {
+      model.free_all(edit heap)
+      model.compare(heap)
+    }
 
-  model.compare_links(heap)
+    for step in steps {
+      model.run(edit heap, edit tickets, step)
+      model.compare(heap)
+    }
+
+    model.compare_links(heap)
+  }
 
   // However the run went, every promise is still kept in full.
   while model.promises.first() is some(promise) {
@@ -193,6 +208,14 @@ test "a heap agrees with plain lists" (capacities: [Capacity; 3], steps: List<St
   }
 
   tickets.drop_empty()
+}
+
+test "a heap agrees with plain lists" (capacities: [Capacity; 3], steps: List<Step>) {
+  check_jobs(capacities, [steps])
+}
+
+test "an emptied heap agrees with plain lists" (capacities: [Capacity; 3], jobs: [List<Step>; 3]) {
+  check_jobs(capacities, jobs)
 }
 
 // Random steps seldom make many calls on one ticket, which is what a wrong peak needs to show.

@@ -24,6 +24,8 @@ pub fn LockedHeap.allocate(edit self, class: Class<3>) -> Block<3>? { @heap.allo
 
 pub fn LockedHeap.free(edit self, block: Block<3>) { @heap.free(block) }
 
+pub fn LockedHeap.free_all(edit self) -> Int { @heap.free_all() }
+
 pub fn LockedHeap.recycle(edit self, edit ticket: Ticket<3>, block: Block<3>) {
   @heap.recycle(edit ticket, block)
 }
@@ -141,5 +143,29 @@ test "two rebuilds and a hoarder run at once, and no recycled block is taken or 
     })
 
     expect Memory.availability() == [0, 0, larges]
+  }
+}
+
+// Leaves its blocks in use, and returns how many it drew.
+fn draw_and_leave() -> Int {
+  var ticket = Memory.reserve(plan_for(2, 0, 1)) else return 0
+  for class in [small, large, small] { _ = Memory.draw(edit ticket, class, 0) }
+  Memory.close(take ticket)
+  3
+}
+
+test "a heap is emptied while others draw, and every draw gets a block that's counted once" {
+  with Memory = LockedHeap { heap: heap_with(4, 0, 2) } {
+    simulate(only: [], () => {
+      changes = cores.map([0, 1, 2, 3], caller => if caller == 0 {
+        -Memory.free_all() - Memory.free_all()
+      } else {
+        draw_and_leave()
+      })
+
+      expect Memory.free_all() == changes.sum()
+    })
+
+    expect Memory.availability() == [4, 0, 2]
   }
 }

@@ -150,6 +150,19 @@ test "a link takes no more steps for more blocks, larger blocks, more classes or
   expect steps_to_link<1>(1, 16, reuses: 1000) == fewest
 }
 
+fn steps_to_free_all(block_count: u32, block_size: Size) -> Int {
+  var heap = BlockHeap.new([SizeClass { block_size, block_count }])
+  while heap.allocate(Class<1>.at(0)) is not none {}
+  start = steps_so_far()
+  heap.free_all()
+  steps_so_far() - start
+}
+
+test "emptying takes no more steps for larger blocks, and no more for each of many" {
+  expect steps_to_free_all(4, each(64, 4096, 1 << 20)) == steps_to_free_all(4, 1)
+  expect steps_to_free_all(2000, 1) <= 2000 * steps_to_free_all(1, 1)
+}
+
 fn steps_to_scan(size: Size) -> Int {
   numbers = List.filled(size, 1)
   start = steps_so_far()
