@@ -105,8 +105,19 @@ pub fn Pool.free(edit self, index: u32) {
 
 // Frees every block that's in use, and returns how many there were.
 pub fn Pool.free_all(edit self) -> Int {
+  claim never panics except [worn_out]
+  claim @is_emptied(old self)
+  claim result == (old self).in_use() and @available() == (old self).available() + result
+
   var freed = 0
   for index in reverse 0..u32(@generations.size) {
+    invariant @reserved == old @reserved and @free_count == old @free_count + freed
+    invariant @block_size == old @block_size and @memory == old @memory
+    invariant @generations.size == (old @generations).size
+    invariant every at, before in old @generations {
+      @generations[at] == before + if at >= index { before % 2 } else { 0 }
+    }
+
     if @generation_in_use(index) is none { continue }
     @free(index)
     freed += 1
@@ -167,6 +178,19 @@ pub spec fn Pool.is_overwritten(self, before: Pool, index: u32, offset: Int, len
     and @generations == before.generations
     and every at, byte in @memory {
       start <= at < start + length or before.memory.get(at) == byte
+    }
+}
+
+// Whether each block that was in use has been freed, and no other block, byte or promise has
+// changed.
+pub spec fn Pool.is_emptied(self, before: Pool) -> Bool {
+  @reserved == before.reserved
+    and @free_count == @generations.size
+    and @block_size == before.block_size
+    and @memory == before.memory
+    and @generations.size == before.generations.size
+    and every at, generation in before.generations {
+      @generations[at] == generation + generation % 2
     }
 }
 

@@ -377,9 +377,24 @@ pub fn BlockHeap.free<n>(edit self, block: Block<n>) {
 // were. It takes back no promise: an open ticket can still draw all that it has left.
 pub fn BlockHeap.free_all<n>(edit self) -> ignorable Int {
   claim never allocates
+  claim result == (old @pools).sum(pool => pool.in_use())
+  claim every index in 0..n { @pools[index].is_emptied((old @pools)[index]) }
+  claim every block: Block<n> {
+    not @has(block) and if (old self).has(block) { @has_freed(block) }
+  }
+
+  claim every class: Class<n> {
+    @reserved(class) == (old self).reserved(class)
+      and @available(class) == @block_count(class) - @reserved(class)
+      and @available(class) == (old self).available(class) + (old self).in_use(class)
+  }
 
   var freed = 0
-  for edit pool in @pools { freed += pool.free_all() }
+  for index in 0..n {
+    invariant freed == (old @pools)[..index].sum(pool => pool.in_use())
+
+    freed += @pools[index].free_all()
+  }
 
   freed
 }

@@ -194,6 +194,7 @@ pub type Action<n> =
   | close(Size)
   | allocate(Class<n>)
   | free(Block<n>)
+  | free_all
   | overwrite(Block<n>, u8)
   | copy_bytes(Copying<n>)
 
@@ -216,10 +217,11 @@ fn is_allowed<n>(heap: BlockHeap<n>, copying: Copying<n>) -> Bool {
 
 pub type Turn<n> = draw(Class<n>) | recycle(Block<n>) | theirs(Action<n>)
 
-// Whether an action is one that only this block's owner may take.
+// Whether an action is one that only this block's owner may take, or empties the whole heap.
 pub spec fn touches<n>(action: Action<n>, block: Block<n>) -> Bool {
   (action is :free(target) | :recycle(_, target) | :overwrite(target, _) and target == block)
     or (action is :copy_bytes(copying) and copying.to == block)
+    or action is :free_all
 }
 
 pub spec fn my_draws<n>(turns: [Turn<n>], class: Class<n>) -> Int {
@@ -379,6 +381,7 @@ fn act<n>(edit heap: BlockHeap<n>, edit tickets: List<Ticket<n>>, action: Action
     }
     :allocate(class) => _ = heap.allocate(class)
     :free(block) => if heap.has(block) { heap.free(block) }
+    :free_all => heap.free_all()
     :overwrite(block, byte) => if heap.has(block) { heap.bytes(block).fill(byte) }
     :copy_bytes(copying) => if is_allowed(heap, copying) {
       Copying { from, from_offset, to, to_offset, length } = copying
@@ -505,6 +508,43 @@ pub fn close_all<n>(edit heap: BlockHeap<n>, take tickets: List<Ticket<n>>) {
   tickets.drop_empty()
 }
 
+// Emptying always returns, and keeps every promise. If no ticket is open, the counts are then those
+// of a new heap.
+pub fn start_again<n>(edit heap: BlockHeap<n>, tickets: [Ticket<n>]) {
+  proved require backs(heap, tickets)
+
+  claim never panics except [worn_out]
+  claim terminates
+  claim backs(heap, tickets)
+  claim if tickets.is_empty() {
+    every class: Class<n> {
+      heap.available(class) == (old heap).block_count(class) and heap.reserved(class) == 0
+    }
+  }
+
+  heap.free_all()
+}
+
+// A block from before the heap was emptied never reaches a later job's, by its handle or its link.
+pub fn empty_for_good<n>(
+  edit heap: BlockHeap<n>,
+  edit others: List<Ticket<n>>,
+  block: Block<n>,
+  actions: [Action<n>],
+) {
+  proved require backs(heap, others) and heap.has(block)
+
+  claim backs(heap, others) and not heap.has(block)
+  claim heap.follow(block.link()) is none
+
+  heap.free_all()
+  for action in actions {
+    invariant backs(heap, others) and heap.has_freed(block)
+
+    act(edit heap, edit others, action)
+  }
+}
+
 // No two heaps accept the same ticket, or the same block.
 pub fn one_heap_only<n>(heap: BlockHeap<n>, other: BlockHeap<n>) {
   claim heap.is_same_heap(other)
@@ -617,6 +657,11 @@ fn from_the_start<n>(story: Story<n>) {
     _ = store_and_follow(edit heap, edit others, mine, 0, target, story.later)
   }
 
+  if heap.allocate(Class<n>.at(0)) is some(block) {
+    empty_for_good(edit heap, edit others, block, story.later)
+  }
+
+  start_again(edit heap, others)
   if not others.is_empty() { use_unchecked(edit heap, edit others, story.last_use) }
   close_all(edit heap, take others)
 }
