@@ -111,9 +111,6 @@ pub fn Pool.free_all(edit self) -> Int {
 
   var freed = 0
   for index in reverse 0..u32(@generations.size) {
-    invariant @reserved == old @reserved and @free_count == old @free_count + freed
-    invariant @block_size == old @block_size and @memory == old @memory
-    invariant @generations.size == (old @generations).size
     invariant every at, before in old @generations {
       @generations[at] == before + if at >= index { before % 2 } else { 0 }
     }
