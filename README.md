@@ -89,6 +89,32 @@ That prints `peaked at 1 of 1 x 64 B (drew 999, recycled 999), and left 0 of 64 
 
 **A plain `free` in place of a described recycle leaves the plan.** The block goes to the heap and not to your ticket, so a later draw may panic. Here the second one would.
 
+### Starting again between jobs
+`free_all` empties a heap, and says how many blocks were still in use. It never asks the system for memory.
+
+```stet
+import me/promised { BlockHeap, Class, Plan, SizeClass }
+
+const node = Class<1>.at(0)
+
+// Builds an index, and frees none of it.
+fn run_job(edit heap: BlockHeap<1>, nodes: Size) {
+  var ticket = heap.reserve(Plan.repeat(nodes, Plan.block(node)))
+  for _ in 0..nodes { _ = heap.draw(edit ticket, node) }
+  heap.close(take ticket)
+}
+
+fn main() {
+  var heap = BlockHeap.new([SizeClass { block_size: 64, block_count: 1000 }])
+  run_job(edit heap, 700)
+  Console.print("the first job left {heap.free_all()} blocks behind")
+  run_job(edit heap, 1000)
+}
+```
+That prints `the first job left 700 blocks behind`, and the second job has the whole heap.
+
+**Close a job's tickets before you empty the heap.** Emptying never takes back a promise, so what an open ticket has left stays reserved, even if a stopped task lost that ticket. But the blocks that it drew or meant to recycle are freed with the rest, and using or recycling one then panics.
+
 ### The calls
 | Call | What it does |
 |-|-|
@@ -106,6 +132,7 @@ That prints `peaked at 1 of 1 x 64 B (drew 999, recycled 999), and left 0 of 64 
 | `report.usage(class)` | Has `reserved`, `drawn`, `recycled`, the `peak` level, `unused()`, which is reserved less peak, and `released`, which is what closing made available. |
 | `heap.allocate(class)` | Returns a block without a ticket, or none. It never takes a promised one. |
 | `heap.bytes(block)`, `heap.free(block)` | Gives a block's memory to read or change, or frees it for anyone to have. |
+| `heap.free_all()` | Gives a plain `free` to every block in use, whoever has it, and returns how many there were. No byte is cleared. If no ticket is open, all blocks are then available and none is reserved. |
 | `heap.copy_bytes(from, from_offset, to, to_offset, length)` | Copies between any two blocks, or within one, as if all of the bytes had been read first. It panics if a range isn't inside its block. |
 | `block.link()`, `Link.nothing()` | Makes a link to a block, or one that means "no child" and is all zeros. |
 | `link.store(edit bytes, offset)`, `Link.load(bytes, offset)` | Writes or reads a link's `link_size` bytes, which is 16, at any offset. It panics if they don't fit. |
@@ -121,20 +148,21 @@ That prints `peaked at 1 of 1 x 64 B (drew 999, recycled 999), and left 0 of 64 
 - To share a heap between cores, put it behind a lock, as tests/sharing.tests does. A panic there ends the process, so ask `heap.has(block)` or `heap.issued(ticket)` about anything that you don't trust.
 
 ## Speed
-A draw, a recycle, an `allocate` or a `free` is a push or a pop on a stack. Reserving and closing take time in proportion to the number of classes, however many blocks are promised, and a repeat takes no longer to describe for a larger bound. A copy's time depends only on its length, and a link takes constant time to make, store, read or follow. bench/main.stet measured about 3 ns a draw in a small heap, and 20 to 25 ns among ten million scattered blocks, where it misses the cache. Building a plan, reserving, drawing twice, closing and freeing took about 15 ns in all.
+A draw, a recycle, an `allocate` or a `free` is a push or a pop on a stack. Reserving and closing take time in proportion to the number of classes, however many blocks are promised, and a repeat takes no longer to describe for a larger bound. Emptying takes time in proportion to the number of blocks that the heap has, whatever their size. A copy's time depends only on its length, and a link takes constant time to make, store, read or follow. bench/main.stet measured about 3 ns a draw in a small heap, and 20 to 25 ns among ten million scattered blocks, where it misses the cache. Building a plan, reserving, drawing twice, closing and freeing took about 15 ns in all.
 
     stet build bench/main.stet -o tmp/bench && tmp/bench 10000000
 
 ## What's proved
 A proof covers the numbers of classes that it's checked at, and here those are 1, 3 and 100. Other numbers run the same code, and are tested up to 300.
-- If a description is accepted, every draw along any path that it allows gets a block, including those that it counts on recycling, whatever other callers reserve, draw, recycle, close, allocate, free, copy or write in between (proved.stet). None of those calls hangs. This takes calls one at a time, and supposes that each block you recycle is still in use. It leaves out the panics when one block has been reused 2^63 times, or one ticket has had 2^63 blocks of a class.
+- If a description is accepted, every draw along any path that it allows gets a block, including those that it counts on recycling, whatever other callers reserve, draw, recycle, close, allocate, free, copy or write in between, and even if they empty the heap (proved.stet). None of those calls hangs. This takes calls one at a time, and supposes that each block you recycle is still in use, which one from before an emptying isn't. It leaves out the panics when one block has been reused 2^63 times, or one ticket has had 2^63 blocks of a class.
 - In each class, a plan needs exactly the highest level that one of its paths reaches: no path goes higher, and some path gets there. Alternatives need the largest. Without recycling, a sequence needs exactly the sum, and a repeat its bound times its body. A reservation sets aside exactly what the plan needs.
 - Building a plan fails exactly when, in some class, the need that's worked out from its parts is 2^32 or more, or the highest level that it can end at is -2^32 or lower.
 - A reservation is refused exactly when some class is short. The heap is then unchanged, and the `Shortage` has the first such class and its numbers.
 - `try_draw` returns none exactly when the ticket has no block left in that class, and `allocate` exactly when the class has none available. Neither changes anything then.
 - A draw takes one block from the ticket's promise, `allocate` takes one from those available, and `free` adds one to those available. A recycle adds one to the ticket and to those reserved, and leaves what's available alone. The other counts stay as they were, in every class.
+- Emptying frees every block that's in use, in every class, and returns exactly how many those were. It changes no byte, no class's size or number of blocks, and no promise. Every block that isn't promised is then available, so with no ticket open, all are and none is reserved. The handles and links of the blocks that it freed never work again. It never hangs, and only panics if one block has been reused 2^63 times.
 - No block is ever lost: once all tickets are closed, every block that isn't in use is available.
-- A block that's given out wasn't in use, and has its class's size. It stays in use and keeps its bytes until someone frees it, recycles it or writes to it. The heap doesn't know who that is: anyone with the block, its link, or its index and `block_at`, can.
+- A block that's given out wasn't in use, and has its class's size. It stays in use and keeps its bytes until someone frees it, recycles it, writes to it or empties the heap. The heap doesn't know who that is: anyone with the block, its link, or its index and `block_at`, can.
 - A copy sets the bytes that it names to what the source held before, even if the ranges overlap. No other byte, block or count changes. It never panics or hangs if both blocks are this heap's and in use, and each range is inside its block.
 - Following a link gives a block exactly when that block is in use and has that link. Once a block is freed or recycled, its link gives none for good, whatever other callers do. Sixteen equal bytes, such as zeros, give none.
 - A stored link reads back the same, and changes only its own 16 bytes. Two links that are read are equal exactly when their bytes are. Making or following a link never panics or hangs, and nor does storing or reading one where it fits.
@@ -143,12 +171,14 @@ A proof covers the numbers of classes that it's checked at, and here those are 1
 - `class_for` finds the smallest class that fits, or the first of a tie, and `block_at` finds just the block that's in use at that index.
 - Building a plan never panics or hangs, and nor do `class_for`, `block_at`, `has`, `issued`, `available`, `reserved`, `left`, or `bytes` of a block that's in use. `BlockHeap.new` doesn't panic for classes of up to 2^56 bytes each, though the system may not have the memory.
 
-**Checked by the compiler:** in native code, `reserve`, `draw`, `try_draw`, `recycle`, `close`, `allocate`, `free` and `copy_bytes` never call the system's allocator, and nor does building a plan, making, storing, reading or following a link, `bytes` or any of the questions above. A ticket can't be dropped, copied or altered, and test/misuse.sh sees that this stays so.
+**Checked by the compiler:** in native code, `reserve`, `draw`, `try_draw`, `recycle`, `close`, `allocate`, `free`, `free_all` and `copy_bytes` never call the system's allocator, and nor does building a plan, making, storing, reading or following a link, `bytes` or any of the questions above. A ticket can't be dropped, copied or altered, and test/misuse.sh sees that this stays so.
 
 **Checked on every call:** the misuses above panic, before they change anything.
 
 **Only tested:**
 - **Constant time.** The slowest draw, `try_draw`, recycle, `allocate` or `free` takes exactly as many steps in a heap of 50,000 blocks, of 100 classes or of 1 MB blocks as in a heap with one block of one byte (tests/steps.tests), and a repeat takes as many to describe for a bound of 2^56 as for 1. In a built program, draws from 4 million blocks may take at most ten times as long as draws from 100 (test/timing.stet). A link's calls, and a copy of 16 bytes, also take the same steps in small heaps and large ones, and a short copy in a 64 MB block may take at most ten times as long as in a small one (test/large_copy.stet).
+- **The time that emptying takes.** It takes as many steps for 1 MB blocks as for blocks of one byte, and no more for each of 2,000 blocks than for one (tests/steps.tests). test/large_empty.stet empties 4 million blocks in a built program.
+- That emptying one heap leaves another alone.
 - **That the memory is real.** A heap of 180 MB is resident as soon as it's made, and drawing and writing all of it adds nothing, to within 4 MB (test/resident.stet). What's proved is only that a new heap's blocks aren't filled with zeros, which a system would hand out on credit.
 - That a block which nobody has written holds one byte repeated, and so no link, and that a recycled block's bytes aren't cleared.
 - Use from several cores, what a stopped task leaves behind, which class a `TooManyBlocks` names, `reserved_bytes()` and `drawn_bytes()` on their own, and the wording of reports and failures.
