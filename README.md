@@ -153,27 +153,52 @@ A draw, a recycle, an `allocate` or a `free` is a push or a pop on a stack. Rese
     stet build bench/main.stet -o tmp/bench && tmp/bench 10000000
 
 ## What's proved
-A proof covers the numbers of classes that it's checked at, and here those are 1, 3 and 100. Other numbers run the same code, and are tested up to 300.
-- If a description is accepted, every draw along any path that it allows gets a block, including those that it counts on recycling, whatever other callers reserve, draw, recycle, close, allocate, free, copy or write in between, and even if they empty the heap (proved.stet). None of those calls hangs. This takes calls one at a time, and supposes that each block you recycle is still in use, which one from before an emptying isn't. It leaves out the panics when one block has been reused 2^63 times, or one ticket has had 2^63 blocks of a class.
-- In each class, a plan needs exactly the highest level that one of its paths reaches: no path goes higher, and some path gets there. Alternatives need the largest. Without recycling, a sequence needs exactly the sum, and a repeat its bound times its body. A reservation sets aside exactly what the plan needs.
-- Building a plan fails exactly when, in some class, the need that's worked out from its parts is 2^32 or more, or the highest level that it can end at is -2^32 or lower.
-- A reservation is refused exactly when some class is short. The heap is then unchanged, and the `Shortage` has the first such class and its numbers.
+The proofs have these limits:
+- They cover heaps of 1, 3 and 100 classes. Other numbers run the same code, and are tested up to 300.
+- They take calls one at a time, as a lock does. Behind a lock, anyone's misuse panics and ends the process, so your update wouldn't finish.
+- They leave out two panics that would take centuries to reach: when one block has been reused 2^63 times, and when one ticket has had 2^63 blocks of a class.
+
+**The promise**
+- If your description is accepted, every draw along any path that it allows gets a block, whatever other callers do in between. None of your calls or theirs hangs (proved.stet).
+- That includes draws which count on your recycles, but only if each block is still in use when you recycle it. If someone has freed it, recycled it or emptied the heap, your recycle panics.
+
+**Plans**
+- In each class, a plan needs exactly the highest level that one of its paths reaches: no path goes higher, and some path gets there. Alternatives need the largest. Without recycling, a sequence needs the sum, and a repeat needs its bound times its body.
+- Building a plan fails exactly when, in some class, its parts add up to a need of 2^32 or more, or to a highest final level of -2^32 or lower.
+
+**Tickets and counts**
+- A reservation sets aside exactly what the plan needs. It's refused exactly when some class is short. The heap is then unchanged, and the `Shortage` has the first such class and its numbers.
+- A draw takes one block from the ticket and from those reserved, and a recycle adds one to both. `allocate` takes one from those available, and `free` adds one. No other count changes, in any class.
 - `try_draw` returns none exactly when the ticket has no block left in that class, and `allocate` exactly when the class has none available. Neither changes anything then.
-- A draw takes one block from the ticket's promise, `allocate` takes one from those available, and `free` adds one to those available. A recycle adds one to the ticket and to those reserved, and leaves what's available alone. The other counts stay as they were, in every class.
-- Emptying frees every block that's in use, in every class, and returns exactly how many those were. It changes no byte, no class's size or number of blocks, and no promise. Every block that isn't promised is then available, so with no ticket open, all are and none is reserved. The handles and links of the blocks that it freed never work again. It never hangs, and only panics if one block has been reused 2^63 times.
-- No block is ever lost: once all tickets are closed, every block that isn't in use is available.
-- A block that's given out wasn't in use, and has its class's size. It stays in use and keeps its bytes until someone frees it, recycles it, writes to it or empties the heap. The heap doesn't know who that is: anyone with the block, its link, or its index and `block_at`, can.
-- A copy sets the bytes that it names to what the source held before, even if the ranges overlap. No other byte, block or count changes. It never panics or hangs if both blocks are this heap's and in use, and each range is inside its block.
-- Following a link gives a block exactly when that block is in use and has that link. Once a block is freed or recycled, its link gives none for good, whatever other callers do. Sixteen equal bytes, such as zeros, give none.
-- A stored link reads back the same, and changes only its own 16 bytes. Two links that are read are equal exactly when their bytes are. Making or following a link never panics or hangs, and nor does storing or reading one where it fits.
-- A freed or recycled block is refused for good, even once its memory is reused. A call that would read, write, copy, free or recycle such a block or another heap's, use another heap's ticket, draw beyond the plan or copy beyond a block never returns. That two heaps have different identities rests on `tasks.Notify`.
 - Closing gives back exactly what was reserved or recycled and wasn't drawn. The report has the right counts, peak and block size for each class, and the right `unused_bytes()`.
-- `class_for` finds the smallest class that fits, or the first of a tie, and `block_at` finds just the block that's in use at that index.
-- Building a plan never panics or hangs, and nor do `class_for`, `block_at`, `has`, `issued`, `available`, `reserved`, `left`, or `bytes` of a block that's in use. `BlockHeap.new` doesn't panic for classes of up to 2^56 bytes each, though the system may not have the memory.
+- Once all tickets are closed, every block that isn't in use is available. A ticket that a stopped task lost is never closed, so what it had left stays reserved.
 
-**Checked by the compiler:** in native code, `reserve`, `draw`, `try_draw`, `recycle`, `close`, `allocate`, `free`, `free_all` and `copy_bytes` never call the system's allocator, and nor does building a plan, making, storing, reading or following a link, `bytes` or any of the questions above. A ticket can't be dropped, copied or altered, and test/misuse.sh sees that this stays so.
+**Blocks and links**
+- A block that's given out wasn't in use, and has its class's size. It stays in use and keeps its bytes until someone frees it, recycles it, writes to it or empties the heap. The heap doesn't check who does that: anyone with the block, its link or its index can.
+- A copy sets the bytes that it names to what the source held before, even if the ranges overlap. No other byte, block or count changes.
+- Following a link gives a block exactly when that block is in use and has that link. Sixteen equal bytes, such as zeros, give none.
+- Once a block is freed or recycled, its heap never accepts it again and its link gives none there, even when its memory is reused. Another heap may give an unrelated block for that link.
+- A stored link reads back the same, and changes only its own 16 bytes. Two links that are read are equal exactly when their bytes are.
+- `class_for` finds the smallest class that fits, or the first of a tie. `block_at` finds just the block that's now in use at that index.
 
-**Checked on every call:** the misuses above panic, before they change anything.
+**Emptying**
+- It frees every block that's in use, in every class, and returns exactly how many those were. Their handles and links never work again.
+- It changes no byte, no class's size or number of blocks, and no promise. Every block that isn't promised is then available, so with no ticket open, all are and none is reserved.
+
+**Panics**
+- These misuses never return:
+  - reading, writing, copying, freeing or recycling a block that's no longer in use, or that's another heap's
+  - using another heap's ticket
+  - calling `draw` when the ticket has no block left in that class
+  - copying beyond the end of a block
+- Other ways of leaving your plan aren't noticed, since a ticket only counts blocks. For example, it may let you draw the blocks of two alternatives.
+- Without a misuse, none of the heap's calls on tickets, blocks or links panics or hangs, and nor do emptying, building a plan, `class_for`, `available` or `reserved`. The same goes for storing or reading a link where it fits.
+- `BlockHeap.new` doesn't panic if each class's blocks add up to at most 2^56 bytes, though the system may not have the memory.
+- Telling one heap's blocks and tickets from another's rests on `tasks.Notify` giving each heap an identity of its own, which isn't proved here.
+
+**Checked by the compiler:** in native code, `reserve`, `draw`, `try_draw`, `recycle`, `close`, `allocate`, `free`, `free_all` and `copy_bytes` never call the system's allocator, and nor do `bytes`, `class_for`, `block_at`, `has`, `issued`, `available`, `reserved` and `left`. Nor does building a plan, or making, storing, reading or following a link. A ticket can't be dropped, copied or altered, and test/misuse.sh sees that this stays so.
+
+**Checked on every call:** the four misuses above panic, before they change anything.
 
 **Only tested:**
 - **Constant time.** The slowest draw, `try_draw`, recycle, `allocate` or `free` takes exactly as many steps in a heap of 50,000 blocks, of 100 classes or of 1 MB blocks as in a heap with one block of one byte (tests/steps.tests), and a repeat takes as many to describe for a bound of 2^56 as for 1. In a built program, draws from 4 million blocks may take at most ten times as long as draws from 100 (test/timing.stet). A link's calls, and a copy of 16 bytes, also take the same steps in small heaps and large ones, and a short copy in a 64 MB block may take at most ten times as long as in a small one (test/large_copy.stet).
