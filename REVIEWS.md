@@ -1,5 +1,25 @@
 # Reviews
 
+## 2027-01-07, at 95f3252
+**No bug found.** This review looked where the one below didn't. Its four gaps are still open, and there are three more cases for the owner here.
+
+### What I tried
+All of it was in callers that aren't committed.
+- The heap in libraries built for Python, JavaScript and Wasm. Plans at 2^32 - 1 and 2^32, recycles, links, overlapping copies and reports gave the same answers in all three. None of 1,400 heaps made on 7 Python threads accepted another's block, and nor did 300 in JavaScript or Wasm. A heap that was too large stopped in `BlockHeap.new`.
+- 18 misuses in a release build, including another heap's ticket in each call, ranges near 2^56, and old handles after `free_all`. Each one panicked.
+- An update with 7, 1,000, 4,096 and 20,000 classes, in main, in tasks and on several cores. The last was a `--dev` build, which took 75 s.
+- Jobs that were canceled, ran past a deadline or had a failing sibling, and all closed their tickets. README.md's `cleanup` recipe lost no ticket in 100 stops by a CPU limit, which no test covers.
+- An accepted update of 200 MB while another task ran the process out of memory. The other task was stopped, and the update finished.
+- Losing a ticket through `tasks.map_index`, `tasks.all`, `cores.map`, `Frozen`, a retry, a failure or a `break`, and emptying the heap in the middle of a write to a block. None compiled.
+- Drawing, writing and emptying up to 300 million blocks, with at most 4 page faults after `BlockHeap.new`. Emptying those took 0.5 s. Overlapping copies of 255 MB took 21 to 24 ms in either direction.
+- The demo's tree with equal, descending and extreme keys until it was refused, a user's test with 5 million blocks, and `stet publish`.
+
+### For the owner to decide
+Worst first. I saw each of these happen.
+1. **One caller's misuse ends everyone's update.** Two jobs share a heap behind a lock, each in its own `tasks.isolated`. One frees its own block twice while the other is between two promised draws. The process exits with 101, and the good update never finishes. README.md and NOTES.md warn of this, but SPEC.md and rule 1 say "whatever other callers do". Should a shared heap have calls that fail instead, or should rule 1 have that exception?
+2. **A healthy task loses its ticket when a sibling panics.** In one `tasks.isolated`, start three tasks on a shared heap. Two each reserve a block and sleep, and the third panics without touching the heap. Both blocks stay reserved. This is gap 2 below, but a reader of README.md could think that only the task at fault needs the `cleanup` recipe. With the recipe, none was lost in 100 runs.
+3. **Ordinary numbers can pass for a link.** A block that holds the 64-bit numbers 0 and 3, such as a key and its value, has a link to the first block that a new heap gave out in class 0. `follow` gives that block. NOTES.md says that bytes "made up to match" may do so, but no forging is needed. So a reused block can hold a live link even if no link was ever stored there, which widens gap 3 below.
+
 ## 2027-01-07, at 67f1087
 **No bug found.** The gaps below are all named in README.md or NOTES.md, and are for the owner to decide.
 
