@@ -140,3 +140,34 @@ test "an open ticket loses the blocks that it drew, and keeps those that it has 
   expect heap.free_all() == 4
   expect_all_available(heap, 5)
 }
+
+test "emptying leaves an update the block that it counts on recycling" {
+  var heap = heap_of(1)
+  mine = must_allocate(edit heap, node)
+  heap.bytes(mine).fill(7)
+  var ticket = heap.reserve(Plan.sequence([Plan.recycle(1, node), draw_node]))
+  heap.free_all()
+  expect heap.follow(mine.link()) == mine and heap.bytes(mine) == [7; 64]
+  expect refusal(edit heap, draw_node) is not none
+
+  heap.recycle(edit ticket, mine)
+  _ = heap.draw(edit ticket, node)
+  report = heap.close(take ticket)
+  expect "{report}" == "peaked at 0 of 0 x 64 B (drew 1, recycled 1), and left 0 of 0 bytes unused"
+  expect heap.free_all() == 1
+}
+
+test "emptying leaves an update the blocks that it drew" {
+  var heap = heap_of(2)
+  var ticket = heap.reserve(Plan.repeat(2, draw_node))
+  a = heap.draw(edit ticket, node)
+  heap.free_all()
+  expect heap.available(node) == 0 and heap.reserved(node) == 1
+  heap.bytes(a).fill(7)
+
+  _ = heap.draw(edit ticket, node)
+  heap.free_all()
+  heap.close(take ticket)
+  expect heap.free_all() == 2
+  expect_all_available(heap, 2)
+}
