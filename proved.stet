@@ -217,11 +217,15 @@ fn is_allowed<n>(heap: BlockHeap<n>, copying: Copying<n>) -> Bool {
 
 pub type Turn<n> = draw(Class<n>) | recycle(Block<n>) | theirs(Action<n>)
 
-// Whether an action is one that only this block's owner may take, or empties the whole heap.
-pub spec fn touches<n>(action: Action<n>, block: Block<n>) -> Bool {
+// Whether an action is one that only this block's owner may take.
+pub spec fn targets<n>(action: Action<n>, block: Block<n>) -> Bool {
   (action is :free(target) | :recycle(_, target) | :overwrite(target, _) and target == block)
     or (action is :copy_bytes(copying) and copying.to == block)
-    or action is :free_all
+}
+
+// Whether it's one of those, or empties the whole heap.
+pub spec fn touches<n>(action: Action<n>, block: Block<n>) -> Bool {
+  targets(action, block) or action is :free_all
 }
 
 pub spec fn my_draws<n>(turns: [Turn<n>], class: Class<n>) -> Int {
@@ -262,6 +266,13 @@ pub spec fn owed<n>(tickets: [Ticket<n>], class: Class<n>) -> Int {
 pub spec fn backs<n>(heap: BlockHeap<n>, tickets: [Ticket<n>]) -> Bool {
   (every ticket in tickets { heap.issued(ticket) })
     and every class: Class<n> { heap.reserved(class) == owed(tickets, class) }
+}
+
+// The same, where one more ticket is mine, and nobody else can use it or close it.
+pub spec fn backs_mine_too<n>(heap: BlockHeap<n>, others: [Ticket<n>], mine: Ticket<n>) -> Bool {
+  heap.issued(mine) and (every ticket in others { heap.issued(ticket) }) and every class: Class<n> {
+    heap.reserved(class) == owed(others, class) + mine.left(class)
+  }
 }
 
 // The prover only applies a fact about every class to the ones that a step names. Steps use this to
@@ -427,6 +438,32 @@ pub fn keep<n>(
 
   for done, action in actions {
     invariant if every earlier in actions[..done] { not touches(earlier, mine) } {
+      heap.has(mine) and heap.bytes(mine) == (old heap).bytes(mine)
+    }
+
+    act(edit heap, edit others, action)
+  }
+}
+
+// While my ticket is open, a block that I drew or mean to recycle stays in use and keeps its bytes,
+// unless a call names that very block. Emptying is no exception.
+pub fn keep_during_update<n>(
+  edit heap: BlockHeap<n>,
+  edit others: List<Ticket<n>>,
+  ticket: Ticket<n>,
+  mine: Block<n>,
+  actions: [Action<n>],
+) {
+  proved require backs_mine_too(heap, others, ticket) and heap.has(mine)
+
+  claim backs_mine_too(heap, others, ticket)
+  claim if every action in actions { not targets(action, mine) } {
+    heap.has(mine) and heap.bytes(mine) == (old heap).bytes(mine)
+  }
+
+  for done, action in actions {
+    invariant backs_mine_too(heap, others, ticket)
+    invariant if every earlier in actions[..done] { not targets(earlier, mine) } {
       heap.has(mine) and heap.bytes(mine) == (old heap).bytes(mine)
     }
 
@@ -639,6 +676,22 @@ pub type Story<n> {
   claim allows(@description, @path)
   claim keeps_to(@turns, @path)
 
+fn update_with_block<n>(
+  edit heap: BlockHeap<n>,
+  edit others: List<Ticket<n>>,
+  plan: Plan<n>,
+  actions: [Action<n>],
+) {
+  proved require backs(heap, others)
+
+  claim backs(heap, others)
+
+  block = heap.allocate(Class<n>.at(0)) else return
+  ticket = heap.reserve(plan) catch _ { return }
+  keep_during_update(edit heap, edit others, ticket, block, actions)
+  heap.close(take ticket)
+}
+
 // Shows that a real heap and a real plan meet what the functions above require.
 fn from_the_start<n>(story: Story<n>) {
   plan = to_plan(story.description)
@@ -648,6 +701,7 @@ fn from_the_start<n>(story: Story<n>) {
   report =
     follow(edit heap, edit others, plan, proof_only(story.description), story.path, story.turns)
   _ = report?.unused_bytes()
+  update_with_block(edit heap, edit others, plan, story.later)
   if heap.allocate(Class<n>.at(0)) is some(block) {
     keep(edit heap, edit others, block, story.later)
     free_for_good(edit heap, edit others, block, story.recycled_into, story.later)
