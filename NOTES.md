@@ -1,8 +1,5 @@
 # Notes
 
-## Open questions
-- **What should emptying a heap do while a ticket is open?** The request says that no block is reserved afterwards, but that would take back a promise, against rules 1 and 5. So `free_all` frees every block in use, and leaves each open ticket what it had left. A ticket that a stopped task lost counts as open. The blocks that an open ticket drew or meant to recycle are freed like any others, so an update that's under way can't go on using or recycling them. The other choice is to refuse while any ticket is open, but one lost ticket would then stop the heap from ever being emptied.
-
 ## Rules that must always hold
 1. Once my description is accepted, any path that it allows gets all of its blocks, including those it counts on recycling, whatever other callers do or recycle.
 2. In each class, a plan reserves exactly the highest level that one of its paths reaches: never less, and never more. A level starts at 0, rises by one at each draw, and falls by one for each block recycled. So alternatives reserve the larger need, and without recycling, sequences reserve the sum and a repeat reserves its bound times its body.
@@ -15,8 +12,9 @@
 9. Neither copying nor using a link can run out of memory.
 10. Recycling never changes how many blocks anyone else can draw, reserve or allocate.
 11. No block is ever lost: once all tickets are closed, every block that isn't in use is available.
-12. Emptying a heap never asks the system for memory.
+12. Emptying a heap never asks the system for memory, even when it's refused.
 13. The count that emptying gives is exactly the number of blocks that it freed.
+14. Emptying never takes a block from an update whose ticket is open, and a refused emptying changes nothing.
 
 ## Other rules
 - Whoever makes a heap chooses its classes, and gives each a fixed number of blocks. Memory never moves from one class to another.
@@ -24,7 +22,7 @@
 - Any of the heap's blocks in use can be recycled, whoever drew or allocated it. It then counts as freed in every rule here, except that its place goes to the ticket. The next draw needn't have the same memory. Recycling a freed block or another heap's, or into another heap's ticket, panics before anything changes.
 - For each class, a report gives the blocks that were reserved, drawn, recycled, unused and released, and the peak level. Unused is reserved less peak, and released is what closing made available. Without recycling, both are what wasn't drawn. The totals in bytes are for reserved, drawn and unused.
 - A report's text starts with "peaked at" just if the ticket recycled something, and then lists each class that reserved or recycled anything.
-- A stopped task's promise doesn't come back by itself. Other promises are still kept.
+- A ticket that a stopped task lost stays open, so its blocks stay reserved and its heap can't be emptied. Other promises are still kept.
 - Every page has been written before `BlockHeap.new` returns, but none is locked, so a system that has swap may still move them out. A program can call `ProcessControl.lock_memory` itself.
 - A plan is too large if it needs 2^32 or more blocks of a class, or if every path ends at a level of -2^32 or lower in one class. The failure names the first class where either is so, and has the same words for both. Many draws alone don't make a plan too large, and nor does a level that dips that low in the middle of a sequence.
 - Each part of a plan is judged as it's built. So one that's too large fails, even if it would then have been repeated zero times, or offset by another part.
@@ -36,11 +34,12 @@
 - A freed block's `link()` isn't a misuse, and gives a link that leads nowhere.
 - A link doesn't know its heap, and isn't a secret. Another heap's link, or bytes that were made up to match, may give a block.
 - A plain `free` gives a block back to the heap, and not to the ticket that drew it. So unless it recycles, a plan counts every draw, even of a block that's freed again before the ticket is closed. A plain `free` in place of a described recycle leaves the plan.
-- Emptying a heap gives a plain `free` to every block in use, in every class, whoever drew or allocated it. So no byte is cleared, and no old handle or link works again. If no ticket is open, every block is then available and none is reserved. Its time grows with the number of blocks that the heap has, and not with their size.
+- Emptying is refused just while one of the heap's tickets is open, and says how many are. A ticket is open from its acceptance until it's closed, even if it reserved nothing or has nothing left. A refused reservation opens none.
+- Emptying a heap gives a plain `free` to every block in use, in every class, whoever drew or allocated it. So no byte is cleared, and no old handle or link works again. Every block is then available and none is reserved. Its time grows with the number of blocks that the heap has, and not with their size.
 - An empty sequence or an empty list of alternatives needs nothing, and even a full heap accepts it.
 - A `Shortage` names the first class that was short.
 - Classes may be in any order, and may have the same size or no blocks. `class_for` goes by size alone and takes the first of a tie. A class that's short never borrows from a larger one.
 - The number of classes is fixed when the program is compiled, and can't be over 20,000. Thousands already make a build slow.
 - A class or a plan is only positions and counts, so it works with any heap that has that many classes.
-- `free`, `free_all` and `recycle` panic once one block has been reused 2^63 times, since its old handles and links could then be mistaken for new ones. `recycle` also panics once one ticket has had 2^63 blocks of a class, since its report couldn't count them. Either would take centuries.
+- `free`, `free_all` and `recycle` panic once one block has been reused 2^63 times, since its old handles and links could then be mistaken for new ones. `recycle` also panics once one ticket has had 2^63 blocks of a class, since its report couldn't count them. `reserve` panics once 2^63 tickets are open. Each would take centuries.
 - A heap that's too large for the machine stops the program in `BlockHeap.new`, as any other allocation would.

@@ -113,7 +113,7 @@ fn main() {
 ```
 That prints `the first job left 700 blocks behind`, and the second job has the whole heap.
 
-**Close a job's tickets before you empty the heap.** Emptying never takes back a promise, so what an open ticket has left stays reserved, even if a stopped task lost that ticket. But the blocks that it drew or meant to recycle are freed with the rest, and using or recycling one then panics.
+**Emptying is refused while any ticket is open,** even one that reserved nothing or has nothing left, since its update may still need the blocks that it drew or means to recycle. `free_all` then fails with `TicketsOpen`, which has their `count`, and changes nothing.
 
 ### The calls
 | Call | What it does |
@@ -132,7 +132,7 @@ That prints `the first job left 700 blocks behind`, and the second job has the w
 | `report.usage(class)` | Has `reserved`, `drawn`, `recycled`, the `peak` level, `unused()`, which is reserved less peak, and `released`, which is what closing made available. |
 | `heap.allocate(class)` | Returns a block without a ticket, or none. It never takes a promised one. |
 | `heap.bytes(block)`, `heap.free(block)` | Gives a block's memory to read or change, or frees it for anyone to have. |
-| `heap.free_all()` | Gives a plain `free` to every block in use, whoever has it, and returns how many there were. No byte is cleared. If no ticket is open, all blocks are then available and none is reserved. |
+| `heap.free_all()` | Gives a plain `free` to every block in use, whoever has it, and returns how many there were. No byte is cleared. It fails with `TicketsOpen` while any ticket is open. |
 | `heap.copy_bytes(from, from_offset, to, to_offset, length)` | Copies between any two blocks, or within one, as if all of the bytes had been read first. It panics if a range isn't inside its block. |
 | `block.link()`, `Link.nothing()` | Makes a link to a block, or one that means "no child" and is all zeros. |
 | `link.store(edit bytes, offset)`, `Link.load(bytes, offset)` | Writes or reads a link's `link_size` bytes, which is 16, at any offset. It panics if they don't fit. |
@@ -156,11 +156,12 @@ A draw, a recycle, an `allocate` or a `free` is a push or a pop on a stack. Rese
 The proofs have these limits:
 - They cover heaps of 1, 3 and 100 classes. Other numbers run the same code, and are tested up to 300.
 - They take calls one at a time, as a lock does. Behind a lock, anyone's misuse panics and ends the process, so your update wouldn't finish.
-- They leave out two panics that would take centuries to reach: when one block has been reused 2^63 times, and when one ticket has had 2^63 blocks of a class.
+- They leave out three panics that would take centuries to reach: when one block has been reused 2^63 times, when one ticket has had 2^63 blocks of a class, and when 2^63 tickets are open.
 
 **The promise**
 - If your description is accepted, every draw along any path that it allows gets a block, whatever other callers do in between. None of your calls or theirs hangs (proved.stet).
-- That includes draws which count on your recycles, but only if each block is still in use when you recycle it. If someone has freed it, recycled it or emptied the heap, your recycle panics.
+- That includes draws which count on your recycles, but only if each block is still in use when you recycle it. If someone has freed or recycled that very block, your recycle panics.
+- While your ticket is open, every block in use stays in use and keeps its bytes, unless a call names that very block. So emptying never takes one that you drew or mean to recycle.
 
 **Plans**
 - In each class, a plan needs exactly the highest level that one of its paths reaches: no path goes higher, and some path gets there. Alternatives need the largest. Without recycling, a sequence needs the sum, and a repeat needs its bound times its body.
@@ -182,8 +183,9 @@ The proofs have these limits:
 - `class_for` finds the smallest class that fits, or the first of a tie. `block_at` finds just the block that's now in use at that index.
 
 **Emptying**
-- It frees every block that's in use, in every class, and returns exactly how many those were. Their handles and links never work again.
-- It changes no byte, no class's size or number of blocks, and no promise. Every block that isn't promised is then available, so with no ticket open, all are and none is reserved.
+- It's refused exactly when a ticket is open. It then says how many are, and the heap is unchanged.
+- Otherwise it frees every block that's in use, in every class, and returns exactly how many those were. Their handles and links never work again.
+- It changes no byte, and no class's size or number of blocks. All blocks are then available, and none is reserved.
 
 **Panics**
 - These misuses never return:

@@ -23,7 +23,13 @@ pub const link_size = link.link_size
 pub data SizeClass { block_size: Size, block_count: u32 }
 
 // A heap with n size classes. It can't be copied, since its blocks would then belong to two heaps.
-pub unique type BlockHeap<n> { id: HeapId, pools: [Pool; n] } where n > 0
+pub unique type BlockHeap<n> {
+  id: HeapId,
+  pools: [Pool; n],
+
+  // This counts the tickets that have nothing left, and those that a stopped task lost.
+  internal readonly open_tickets: Int = 0,
+} where n > 0
   claim every method except [bytes] { @can_follow(old self) }
 
 // Nothing waits on this key. It's used because no two are ever the same.
@@ -71,10 +77,20 @@ Shortage is Shown {
   }
 }
 
+// Why emptying was refused.
+pub data TicketsOpen { count: Int }
+
+TicketsOpen is Shown {
+  fn text(self) -> Text {
+    "the heap can't be emptied with {@count.with_noun("ticket", "tickets")} open"
+  }
+}
+
 // Takes all of the heap's memory from the system. None of its other calls asks for any.
 pub fn BlockHeap.new<n>(classes: [SizeClass; n]) -> BlockHeap<n> uses tasks {
   require n > 0
 
+  claim result.open_tickets == 0
   claim every class: Class<n> {
     result.available(class) == classes[class.index].block_count
       and result.reserved(class) == 0
@@ -156,7 +172,8 @@ pub fn BlockHeap.reserve<n>(edit self, plan: Plan<n>) -> Ticket<n> fails Shortag
     }
   }
 
-  claim never panics
+  claim @open_tickets == old @open_tickets + Int(succeeds)
+  claim never panics except [too_many_tickets]
   claim never allocates
 
   for index, needed in plan.needs {
@@ -164,6 +181,7 @@ pub fn BlockHeap.reserve<n>(edit self, plan: Plan<n>) -> Ticket<n> fails Shortag
     if needed > available { fail Shortage { class_index: index, needed, available } }
   }
 
+  @open_tickets = @open_tickets.checked_add(1) else too_many_tickets()
   var received = [0; n]
   for index, needed in plan.needs {
     @pools[index].reserve(needed)
@@ -172,6 +190,9 @@ pub fn BlockHeap.reserve<n>(edit self, plan: Plan<n>) -> Ticket<n> fails Shortag
 
   Ticket { heap: @id, reserved: plan.needs, remaining: plan.needs, received, fewest: plan.needs }
 }
+
+// This has a name so that claims can allow this one panic.
+internal fn too_many_tickets() -> never { panic("one heap has 2^63 tickets open") }
 
 // Whether these are one heap, perhaps at two different times.
 pub spec fn BlockHeap.is_same_heap<n>(self, other: BlockHeap<n>) -> Bool { @id == other.id }
@@ -286,6 +307,7 @@ pub inline fn BlockHeap.close<n>(edit self, take ticket: Ticket<n>) -> ignorable
   require @issued(ticket)
 
   claim never allocates
+  claim @open_tickets == old @open_tickets - 1
   claim every index in 0..n {
     @pools[index].is_rebooked((old @pools)[index], -Int((old ticket).remaining[index]))
   }
@@ -307,6 +329,7 @@ pub inline fn BlockHeap.close<n>(edit self, take ticket: Ticket<n>) -> ignorable
   }
 
   Ticket { reserved, remaining, received, fewest, .. } = take ticket
+  @open_tickets -= 1
   var classes =
     [Usage { block_size: 0, reserved: 0, drawn: 0, recycled: 0, peak: 0, released: 0 }; n]
   for index, left in remaining {
@@ -374,21 +397,32 @@ pub fn BlockHeap.free<n>(edit self, block: Block<n>) {
 }
 
 // Empties the heap, as if each block in use had been given to `free`, and returns how many there
-// were. It takes back no promise: an open ticket can still draw all that it has left.
-pub fn BlockHeap.free_all<n>(edit self) -> ignorable Int {
+// were. While any ticket is open, it fails and changes nothing, since that update may still need
+// the blocks that it drew or means to recycle.
+pub fn BlockHeap.free_all<n>(edit self) -> ignorable Int fails TicketsOpen {
   claim never allocates
-  claim result == (old @pools).sum(pool => pool.in_use())
-  claim every index in 0..n { @pools[index].is_emptied((old @pools)[index]) }
-  claim every block: Block<n> {
-    not @has(block) and if (old self).has(block) { @has_freed(block) }
+  claim fails == (old @open_tickets > 0)
+  claim if fails TicketsOpen { count } { count == @open_tickets and identical(self, old self) }
+  claim if succeeds { result == (old @pools).sum(pool => pool.in_use()) }
+  claim if succeeds {
+    every index in 0..n { @pools[index].is_emptied((old @pools)[index]) }
   }
 
-  claim every class: Class<n> {
-    @reserved(class) == (old self).reserved(class)
-      and @available(class) == @block_count(class) - @reserved(class)
-      and @available(class) == (old self).available(class) + (old self).in_use(class)
+  claim if succeeds {
+    every block: Block<n> {
+      not @has(block) and if (old self).has(block) { @has_freed(block) }
+    }
   }
 
+  claim if succeeds {
+    every class: Class<n> {
+      @reserved(class) == (old self).reserved(class)
+        and @available(class) == @block_count(class) - @reserved(class)
+        and @available(class) == (old self).available(class) + (old self).in_use(class)
+    }
+  }
+
+  if @open_tickets > 0 { fail TicketsOpen { count: @open_tickets } }
   var freed = 0
   for index in 0..n {
     invariant freed == (old @pools)[..index].sum(pool => pool.in_use())

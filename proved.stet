@@ -8,7 +8,8 @@ part proofs/levels, proofs/worst_paths
 import ./plan { highest, highest_pass, total }
 import ./pool { worn_out }
 import ./promised {
-  Block, BlockHeap, Class, Link, Plan, Report, SizeClass, Ticket, count_is_full, link_size,
+  Block, BlockHeap, Class, Link, Plan, Report, SizeClass, Ticket, TicketsOpen, count_is_full,
+  link_size, too_many_tickets,
 }
 
 // A description as a caller thinks of it.
@@ -262,17 +263,21 @@ pub spec fn owed<n>(tickets: [Ticket<n>], class: Class<n>) -> Int {
   tickets.sum(ticket => Int(ticket.left(class)))
 }
 
-// Whether the heap holds blocks for these tickets.
+// Whether these are the heap's open tickets, and it holds blocks for them.
 pub spec fn backs<n>(heap: BlockHeap<n>, tickets: [Ticket<n>]) -> Bool {
-  (every ticket in tickets { heap.issued(ticket) })
+  heap.open_tickets == tickets.size
+    and (every ticket in tickets { heap.issued(ticket) })
     and every class: Class<n> { heap.reserved(class) == owed(tickets, class) }
 }
 
 // The same, where one more ticket is mine, and nobody else can use it or close it.
 pub spec fn backs_mine_too<n>(heap: BlockHeap<n>, others: [Ticket<n>], mine: Ticket<n>) -> Bool {
-  heap.issued(mine) and (every ticket in others { heap.issued(ticket) }) and every class: Class<n> {
-    heap.reserved(class) == owed(others, class) + mine.left(class)
-  }
+  heap.open_tickets == others.size + 1
+    and heap.issued(mine)
+    and (every ticket in others { heap.issued(ticket) })
+    and every class: Class<n> {
+      heap.reserved(class) == owed(others, class) + mine.left(class)
+    }
 }
 
 // The prover only applies a fact about every class to the ones that a step names. Steps use this to
@@ -295,7 +300,7 @@ pub fn follow<n>(
   proved require covers(plan, description) and allows(description, path)
   proved require keeps_to(turns, path)
 
-  claim never panics except [worn_out, count_is_full, not_in_use]
+  claim never panics except [worn_out, count_is_full, too_many_tickets, not_in_use]
   claim terminates
   claim backs(heap, others)
 
@@ -314,11 +319,7 @@ pub fn follow<n>(
 
   var ticket = heap.reserve(plan) catch _ { return none }
   for done, turn in turns {
-    invariant heap.issued(ticket) and every other in others { heap.issued(other) }
-    invariant every class: Class<n> {
-      heap.reserved(class) == owed(others, class) + ticket.left(class)
-    }
-
+    invariant backs_mine_too(heap, others, ticket)
     invariant every class: Class<n> {
       ticket.promised(class) == plan.need(class)
         and ticket.recycled(class) == my_recycles(turns[..done], class)
@@ -360,8 +361,10 @@ pub fn follow<n>(
 fn act<n>(edit heap: BlockHeap<n>, edit tickets: List<Ticket<n>>, action: Action<n>) {
   proved require every ticket in tickets { heap.issued(ticket) }
   proved require every class: Class<n> { owed(tickets, class) <= heap.reserved(class) }
+  proved require tickets.size <= heap.open_tickets
 
-  claim never panics except [worn_out, count_is_full]
+  claim never panics except [worn_out, count_is_full, too_many_tickets]
+  claim heap.open_tickets - tickets.size == (old heap).open_tickets - (old tickets).size
   claim every ticket in tickets { heap.issued(ticket) }
   claim every ticket: Ticket<n> { heap.issued(ticket) == (old heap).issued(ticket) }
   claim every class: Class<n> {
@@ -374,7 +377,9 @@ fn act<n>(edit heap: BlockHeap<n>, edit tickets: List<Ticket<n>>, action: Action
   }
 
   claim every block: Block<n> {
-    if (old heap).has(block) and not touches(action, block) {
+    if (old heap).has(block)
+        and not targets(action, block)
+        and (action is not :free_all or (old heap).open_tickets > 0) {
       heap.has(block) and heap.bytes(block) == (old heap).bytes(block)
     }
   }
@@ -392,7 +397,7 @@ fn act<n>(edit heap: BlockHeap<n>, edit tickets: List<Ticket<n>>, action: Action
     }
     :allocate(class) => _ = heap.allocate(class)
     :free(block) => if heap.has(block) { heap.free(block) }
-    :free_all => heap.free_all()
+    :free_all => _ = heap.free_all() catch _ {}
     :overwrite(block, byte) => if heap.has(block) { heap.bytes(block).fill(byte) }
     :copy_bytes(copying) => if is_allowed(heap, copying) {
       Copying { from, from_offset, to, to_offset, length } = copying
@@ -545,15 +550,17 @@ pub fn close_all<n>(edit heap: BlockHeap<n>, take tickets: List<Ticket<n>>) {
   tickets.drop_empty()
 }
 
-// Emptying always returns, and keeps every promise. If no ticket is open, the counts are then those
-// of a new heap.
+// Emptying is refused just if a ticket is open, and then says how many are and changes nothing.
+// Otherwise the counts are those of a new heap.
 pub fn start_again<n>(edit heap: BlockHeap<n>, tickets: [Ticket<n>]) {
   proved require backs(heap, tickets)
 
   claim never panics except [worn_out]
   claim terminates
   claim backs(heap, tickets)
-  claim if tickets.is_empty() {
+  claim succeeds == tickets.is_empty()
+  claim if fails TicketsOpen { count } { count == tickets.size and identical(heap, old heap) }
+  claim if succeeds {
     every class: Class<n> {
       heap.available(class) == (old heap).block_count(class) and heap.reserved(class) == 0
     }
@@ -571,8 +578,8 @@ pub fn empty_for_good<n>(
 ) {
   proved require backs(heap, others) and heap.has(block)
 
-  claim backs(heap, others) and not heap.has(block)
-  claim heap.follow(block.link()) is none
+  claim backs(heap, others)
+  claim if succeeds { not heap.has(block) and heap.follow(block.link()) is none }
 
   heap.free_all()
   for action in actions {
@@ -712,10 +719,10 @@ fn from_the_start<n>(story: Story<n>) {
   }
 
   if heap.allocate(Class<n>.at(0)) is some(block) {
-    empty_for_good(edit heap, edit others, block, story.later)
+    empty_for_good(edit heap, edit others, block, story.later) catch _ {}
   }
 
-  start_again(edit heap, others)
+  start_again(edit heap, others) catch _ {}
   if not others.is_empty() { use_unchecked(edit heap, edit others, story.last_use) }
   close_all(edit heap, take others)
 }

@@ -1,4 +1,4 @@
-import promised { BlockHeap, Plan }
+import promised { BlockHeap, Plan, Ticket, TicketsOpen }
 import runtime
 import sim
 import tasks
@@ -43,12 +43,11 @@ test "the handles, links and indexes of emptied blocks give nothing" {
 
 type Misuse = free | read | recycle
 
-// The plan counts on recycling the block, but that doesn't keep it from being freed.
 fn commit(misuse: Misuse) {
   var heap = heap_of(1)
   block = must_allocate(edit heap, node)
-  var ticket = heap.reserve(Plan.sequence([Plan.recycle(1, node), draw_node]))
   heap.free_all()
+  var ticket = heap.reserve(Plan.sequence([Plan.recycle(1, node), draw_node]))
   match misuse {
     :free => heap.free(block)
     :read => _ = heap.bytes(block)[0]
@@ -121,32 +120,12 @@ test "emptying one heap leaves another alone" {
   expect second.follow(block.link()) == block
 }
 
-test "an open ticket loses the blocks that it drew, and keeps those that it has left" {
-  var heap = heap_of(5)
-  var ticket = heap.reserve(Plan.repeat(3, draw_node))
-  drawn = heap.draw(edit ticket, node)
-  spare = allocate_nodes(edit heap, 2)
-  heap.recycle(edit ticket, spare[0])
-  expect heap.free_all() == 2
-  expect not heap.has(drawn) and ticket.left(node) == 3
-  expect heap.available(node) == 2 and heap.reserved(node) == 3
-
-  // The next job takes all that it can get, and the ticket still has its three.
-  theirs = allocate_nodes(edit heap, 2)
-  expect heap.allocate(node) is none
-  mine = List.filled_by(2, _ => heap.draw(edit ticket, node))
-  expect Set.of((theirs + mine).map(block => block.index)).size == 4
-  expect heap.close(take ticket).usage(node).released == 1
-  expect heap.free_all() == 4
-  expect_all_available(heap, 5)
-}
-
 test "emptying leaves an update the block that it counts on recycling" {
   var heap = heap_of(1)
   mine = must_allocate(edit heap, node)
   heap.bytes(mine).fill(7)
   var ticket = heap.reserve(Plan.sequence([Plan.recycle(1, node), draw_node]))
-  heap.free_all()
+  expect heap.free_all() fails TicketsOpen { count: 1 }
   expect heap.follow(mine.link()) == mine and heap.bytes(mine) == [7; 64]
   expect refusal(edit heap, draw_node) is not none
 
@@ -161,13 +140,36 @@ test "emptying leaves an update the blocks that it drew" {
   var heap = heap_of(2)
   var ticket = heap.reserve(Plan.repeat(2, draw_node))
   a = heap.draw(edit ticket, node)
-  heap.free_all()
+  expect heap.free_all() fails TicketsOpen { count: 1 }
   expect heap.available(node) == 0 and heap.reserved(node) == 1
   heap.bytes(a).fill(7)
 
   _ = heap.draw(edit ticket, node)
-  heap.free_all()
+  expect heap.free_all() fails TicketsOpen { count: 1 }
   heap.close(take ticket)
   expect heap.free_all() == 2
   expect_all_available(heap, 2)
 }
+
+test "a refusal counts this heap's open tickets, even one for nothing" {
+  plans = [0, 1, 2].map(count => Plan.repeat(count, draw_node))
+  var heap = heap_of(4), other = heap_of(1), tickets = List<Ticket<2>>()
+  _ = (must_allocate(edit heap, node), must_allocate(edit other, node))
+  for plan in plans {
+    tickets.push(heap.reserve(plan) catch shortage { panic("{shortage}") })
+  }
+
+  expect refusal(edit heap, draw_node) is not none
+  expect (other.free_all() catch refused { panic("{refused}") }) == 1
+  for open in reverse 1..=3 {
+    expect heap.free_all() fails TicketsOpen { count } and count == open
+    heap.close(tickets.remove(each(0..open)))
+  }
+
+  tickets.drop_empty()
+  expect heap.free_all() == 1
+  expect_all_available(heap, 4)
+}
+
+expect "{TicketsOpen { count: 1 }}" == "the heap can't be emptied with 1 ticket open"
+expect "{TicketsOpen { count: 3 }}" == "the heap can't be emptied with 3 tickets open"

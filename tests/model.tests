@@ -1,7 +1,7 @@
 // Runs several callers' steps on a heap and on a plain model, which keeps no counts of its own and
 // works each one out from its lists.
 
-import promised { Block, BlockHeap, Class, Link, Ticket, Usage, link_size }
+import promised { Block, BlockHeap, Class, Link, Ticket, TicketsOpen, Usage, link_size }
 import ./helpers { heap_with, large, medium, plan_for, small }
 
 type Few = u8 where it <= 3
@@ -17,6 +17,7 @@ type Step =
   | recycle(u8, u8)
   | copy_bytes(Spot, Spot, u16)
   | store_link(u8, Spot)
+  | free_all
 
 // A place in one of the blocks in use. Each number is cut down to what there is.
 data Spot { pick: u8, offset: u16 }
@@ -172,17 +173,23 @@ fn Model.run(edit self, edit heap: BlockHeap<3>, edit tickets: List<Ticket<3>>, 
       @copy_bytes(edit heap, from, to, length)
     }
     :store_link(pick, spot) => if not @in_use.is_empty() { @store_link(edit heap, pick, spot) }
+    :free_all => @free_all(edit heap)
   }
 }
 
-// Every block in use is freed, and every promise stays as it is.
+// Every block in use is freed, unless a ticket is open.
 fn Model.free_all(edit self, edit heap: BlockHeap<3>) {
-  expect heap.free_all() == @in_use.size
+  freed = heap.free_all() catch refused {
+    expect not @promises.is_empty() and refused == TicketsOpen { count: @promises.size }
+    return
+  }
+
+  expect @promises.is_empty() and freed == @in_use.size
   @freed.extend(@in_use.map(marked => marked.block))
   @in_use.clear()
 }
 
-// The heap is emptied between jobs, which may leave tickets open.
+// A job may leave tickets open. Emptying is tried after it, and again as each of those is closed.
 fn check_jobs(capacities: [Capacity; 3], jobs: [List<Step>]) {
   var heap = heap_with(capacities[0], capacities[1], capacities[2])
   var model = Model { capacities }, tickets = List<Ticket<3>>()
@@ -190,6 +197,10 @@ fn check_jobs(capacities: [Capacity; 3], jobs: [List<Step>]) {
     if number > 0 {
       model.free_all(edit heap)
       model.compare(heap)
+      while not tickets.is_empty() {
+        for step in [Step.close(0), :free_all] { model.run(edit heap, edit tickets, step) }
+        model.compare(heap)
+      }
     }
 
     for step in steps {

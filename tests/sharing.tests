@@ -1,7 +1,7 @@
 // Callers on several cores share one heap, behind a lock.
 
 import cores
-import promised { Block, BlockHeap, Class, Link, Plan, Ticket }
+import promised { Block, BlockHeap, Class, Link, Plan, Ticket, TicketsOpen }
 import ./helpers { availability, heap_with, large, plan_for, small }
 
 locked port Memory = LockedHeap
@@ -24,7 +24,10 @@ pub fn LockedHeap.allocate(edit self, class: Class<3>) -> Block<3>? { @heap.allo
 
 pub fn LockedHeap.free(edit self, block: Block<3>) { @heap.free(block) }
 
-pub fn LockedHeap.free_all(edit self) -> Int { @heap.free_all() }
+// A refusal frees none.
+pub fn LockedHeap.free_all(edit self) -> Int {
+  @heap.free_all() catch TicketsOpen(_) { 0 }
+}
 
 pub fn LockedHeap.recycle(edit self, edit ticket: Ticket<3>, block: Block<3>) {
   @heap.recycle(edit ticket, block)
@@ -149,12 +152,13 @@ test "two rebuilds and a hoarder run at once, and no recycled block is taken or 
 // Leaves its blocks in use, and returns how many it drew.
 fn draw_and_leave() -> Int {
   var ticket = Memory.reserve(plan_for(2, 0, 1)) else return 0
-  for class in [small, large, small] { _ = Memory.draw(edit ticket, class, 0) }
+  blocks = [small, large, small].map(class => Memory.draw(edit ticket, class, 7))
+  expect blocks.all(block => Memory.is_marked(block, 7))
   Memory.close(take ticket)
   3
 }
 
-test "a heap is emptied while others draw, and every draw gets a block that's counted once" {
+test "a heap is emptied while others draw, and each block is kept and then counted once" {
   with Memory = LockedHeap { heap: heap_with(4, 0, 2) } {
     simulate(only: [], () => {
       changes = cores.map([0, 1, 2, 3], caller => if caller == 0 {

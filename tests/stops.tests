@@ -1,14 +1,14 @@
 // A task that's stopped never closes the ticket that it holds. These tests show what that does to a
 // shared heap, and how a program can have the ticket closed anyway.
 
-import promised { BlockHeap, Plan, Ticket }
+import promised { BlockHeap, Plan, Ticket, TicketsOpen }
 import sim
 import tasks
-import ./helpers { heap_with, must_reserve, small }
+import ./helpers { draw_one, heap_with, must_reserve, plan_for, small }
 
-// Each operation is for one small block.
+// Each operation is for small blocks.
 port Memory {
-  reserve() -> Ticket<3>
+  reserve(plan: Plan<3>) -> Ticket<3>
   draw(edit ticket: Ticket<3>)
   close(take ticket: Ticket<3>)
 
@@ -22,7 +22,7 @@ port Memory {
 locked type LockedHeap { heap: BlockHeap<3>, lent: Map<Int, Ticket<3>> = Map(), last_id: Int = 0 }
 
 LockedHeap is Memory {
-  fn reserve(edit self) -> Ticket<3> { must_reserve(edit @heap, Plan.block(small)) }
+  fn reserve(edit self, plan: Plan<3>) -> Ticket<3> { must_reserve(edit @heap, plan) }
 
   fn draw(edit self, edit ticket: Ticket<3>) { _ = @heap.draw(edit ticket, small) }
 
@@ -67,9 +67,9 @@ test "a stopped task's blocks stay reserved, and other promises are still kept" 
   stop = each(Stop.all)
   var memory = LockedHeap { heap: heap_with(2, 0, 0) }
   with Memory = edit memory {
-    var mine = Memory.reserve()
+    var mine = Memory.reserve(draw_one)
     _ = tasks.isolated(limits: limits, () => {
-      theirs = Memory.reserve()
+      theirs = Memory.reserve(draw_one)
       get_stopped(stop)
       Memory.close(take theirs)
     }) catch tasks.StopReport(_) {}
@@ -77,6 +77,29 @@ test "a stopped task's blocks stay reserved, and other promises are still kept" 
     Memory.draw(edit mine)
     Memory.close(take mine)
     expect Memory.reserved() == 1
+  }
+
+  memory.finish()
+}
+
+test "a lost ticket counts as open, and the rest of the heap can still be used" {
+  sim.allow_panics(1)
+  the_rest = plan_for(6, 0, 0)
+  var memory = LockedHeap { heap: heap_with(10, 0, 0) }
+  with Memory = edit memory {
+    expect tasks.isolated(() => {
+      theirs = Memory.reserve(plan_for(4, 0, 0))
+      get_stopped(:by_panic)
+      Memory.close(take theirs)
+    }) fails tasks.StopReport { .. }
+  }
+
+  expect memory.heap.available(small) == 6 and memory.heap.reserved(small) == 4
+  expect memory.heap.free_all() fails TicketsOpen { count: 1 }
+  with Memory = edit memory {
+    var mine = Memory.reserve(the_rest)
+    for _ in 0..6 { Memory.draw(edit mine) }
+    Memory.close(take mine)
   }
 
   memory.finish()
