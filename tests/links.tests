@@ -1,7 +1,7 @@
 import promised { Block, BlockHeap, Link, Plan, link_size }
 import sim
 import tasks
-import ./helpers { four_block_heap, must_allocate, narrow, wide }
+import ./helpers { allocate_nodes, four_block_heap, heap_of, must_allocate, narrow, wide }
 
 fn stored_in(heap: BlockHeap<2>, holder: Block<2>, offset: Size) -> Block<2>? {
   heap.follow(Link.load(heap.bytes(holder), offset))
@@ -51,6 +51,35 @@ test "zeros, 255s and bytes that nobody has written lead nowhere" {
   expect heap.follow(Link.load([0; link_size], 0)) is none
   expect heap.follow(Link.load([255; link_size], 0)) is none
   expect stored_in(heap, blocks[each(2, 3)], each(0..=48)) is none
+}
+
+test "a key and its value don't pass for a link" {
+  set_time_limit(120s)
+  var heap = heap_of(1000), bytes = [u8(0); link_size]
+  _ = allocate_nodes(edit heap, 1000)
+  for a in 0..1000 {
+    for b in 0..1000 {
+      bytes.store_le64(0, u64(a))
+      bytes.store_le64(8, u64(b))
+      as_two = heap.follow(Link.load(bytes, 0))
+
+      // These are the 32-bit numbers 0, a, b and 0.
+      bytes.store_le32(0, 0)
+      bytes.store_le32(4, u32(a))
+      as_four = heap.follow(Link.load(bytes, 0))
+      expect as_two is none and as_four is none
+    }
+  }
+}
+
+test "every block's link holds a number beyond a billion, and gives that block" {
+  var heap = heap_of(1000)
+  for block in allocate_nodes(edit heap, 1000) {
+    block.link().store(edit heap.bytes(block), 0)
+    expect stored_in(heap, block, 0) == block
+    numbers = [0, 4, 8, 12].map(offset => i32.wrap(heap.bytes(block).load_le32(offset)))
+    expect numbers.any(number => number < -1_000_000_000 or number > 1_000_000_000)
+  }
 }
 
 test "the link to nothing is all zeros, and leads nowhere in a new heap or a full one" {
