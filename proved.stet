@@ -533,6 +533,23 @@ pub fn use_links<n>(edit heap: BlockHeap<n>, holder: Block<n>, offset: Size, tar
   Link.nothing().store(edit heap.bytes(holder), offset)
 }
 
+// The signed 32-bit number at an offset, with its least significant byte first.
+spec fn number_at(bytes: [u8], at: Int) -> Int {
+  [a, b, c, d] = bytes.slice(at, at + 4) else return 0
+  a + 256 * (b + 256 * (c + 256 * (if d < 128 { d } else { d - 256 })))
+}
+
+// Four numbers that are each within a billion of 0 never pass for a link, whatever the heap holds.
+pub fn follow_numbers<n>(heap: BlockHeap<n>, bytes: [u8], offset: Size) -> Block<n>? {
+  require offset + link_size <= bytes.size
+
+  claim result is none or any word in 0..4 {
+    not (-1_000_000_000 <= number_at(bytes, offset + 4 * word) <= 1_000_000_000)
+  }
+
+  heap.follow(Link.load(bytes, offset))
+}
+
 // No block is ever lost. Once all tickets are closed, every block that isn't in use is available.
 pub fn close_all<n>(edit heap: BlockHeap<n>, take tickets: List<Ticket<n>>) {
   proved require backs(heap, tickets)
@@ -742,6 +759,7 @@ fn call_everything<n>(story: Story<n>) {
   heap.close(take ticket)
   block = heap.allocate(class) else return
   other = heap.block_at(class, 1) else return
+  _ = follow_numbers(heap, heap.bytes(block), 0)
   overwrite(edit heap, block, other, size_of(heap, block) - 1, 0)
   if heap.has(block) and size_of(heap, block) >= link_size { use_links(edit heap, block, 0, other) }
 }
