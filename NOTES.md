@@ -15,6 +15,7 @@
 12. Emptying a heap never asks the system for memory, even when it's refused.
 13. The count that emptying gives is exactly the number of blocks that it freed.
 14. Emptying never takes a block from an update whose ticket is open, and a refused emptying changes nothing.
+15. Sixteen bytes never give a block if they hold four signed 32-bit numbers, least significant byte first, each from -1,000,000,000 to 1,000,000,000.
 
 ## Other rules
 - Whoever makes a heap chooses its classes, and gives each a fixed number of blocks. Memory never moves from one class to another.
@@ -32,7 +33,7 @@
 - A link is 16 bytes, which include the class, and can be stored at any offset. Storing or reading one that doesn't fit there panics before a byte changes. Making, storing, reading and following one take constant time.
 - Following any bytes never panics, and gives a block just if it's in use and has exactly those bytes as its link. All zeros give none, and so do bytes that nobody has written. A reused block isn't cleared, so it may still hold its last owner's links.
 - A freed block's `link()` isn't a misuse, and gives a link that leads nowhere.
-- A link doesn't know its heap, and isn't a secret. Another heap's link, or bytes that were made up to match, may give a block.
+- A link doesn't know its heap, and isn't a secret. Another heap's link, or data outside rule 15 that happens to match or was made to, may give a block.
 - A plain `free` gives a block back to the heap, and not to the ticket that drew it. So unless it recycles, a plan counts every draw, even of a block that's freed again before the ticket is closed. A plain `free` in place of a described recycle leaves the plan.
 - Emptying is refused just while one of the heap's tickets is open, and says how many are. A ticket is open from its acceptance until it's closed, even if it reserved nothing or has nothing left. A refused reservation opens none.
 - Emptying a heap gives a plain `free` to every block in use, in every class, whoever drew or allocated it. So no byte is cleared, and no old handle or link works again. Every block is then available and none is reserved. Its time grows with the number of blocks that the heap has, and not with their size.

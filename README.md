@@ -143,6 +143,7 @@ That prints `the first job left 700 blocks behind`, and the second job has the w
 - A ticket has to be closed on every path, and can't be copied. The compiler sees to both. But a task that's stopped, by a panic or by a limit on its CPU time or memory, loses its ticket. If the heap is shared, those blocks stay reserved for good. To prevent that, keep the ticket inside the lock and give the task a value with a `cleanup`, as tests/stops.tests does.
 - A ticket only covers this heap's blocks, so put `claim never allocates` on your update, as the demo does. In particular, you can't read one block while you change another, and the `copy` that the compiler suggests asks the system for memory. Use `copy_bytes` instead, as the demo's split does: `heap.copy_bytes(full, half, sibling, 0, half)` copies the upper half of a block to the start of another.
 - To refer to one block from another, store a link. A link is only for the heap that made it, and in another heap it may give an unrelated block. A block isn't cleared when it's reused, so store `Link.nothing()` where a new node has no child.
+- Ordinary numbers don't pass for a link. Sixteen bytes never give a block if they hold four signed 32-bit numbers, least significant byte first, each from -1,000,000,000 to 1,000,000,000, or two 64-bit numbers in that range. Other data may still match, so only follow what you stored as a link.
 - If you need four-byte links, store `block.index` and use `block_at`. An index can go stale: once its block is freed or recycled, it gives the next owner's. The demo can use them because it never frees a node.
 - A class has at most 2^32 - 1 blocks, so `sequence`, `repeat` and `recycle` fail with `TooManyBlocks` if a plan needs 2^32 or more of a class, or if every path ends at a level of -2^32 or lower in one. Many draws alone don't make a plan too large. Each block takes 12 bytes of bookkeeping.
 - To share a heap between cores, put it behind a lock, as tests/sharing.tests does. A panic there ends the process, so ask `heap.has(block)` or `heap.issued(ticket)` about anything that you don't trust.
@@ -177,7 +178,7 @@ The proofs have these limits:
 **Blocks and links**
 - A block that's given out wasn't in use, and has its class's size. It stays in use and keeps its bytes until someone frees it, recycles it, writes to it or empties the heap. The heap doesn't check who does that: anyone with the block, its link or its index can.
 - A copy sets the bytes that it names to what the source held before, even if the ranges overlap. No other byte, block or count changes.
-- Following a link gives a block exactly when that block is in use and has that link. Sixteen equal bytes, such as zeros, give none.
+- Following a link gives a block exactly when that block is in use and has that link. Sixteen equal bytes, such as zeros, give none, and so do four signed 32-bit numbers that are each within 1,000,000,000 of 0.
 - Once a block is freed or recycled, its heap never accepts it again and its link gives none there, even when its memory is reused. Another heap may give an unrelated block for that link.
 - A stored link reads back the same, and changes only its own 16 bytes. Two links that are read are equal exactly when their bytes are.
 - `class_for` finds the smallest class that fits, or the first of a tie. `block_at` finds just the block that's now in use at that index.
