@@ -49,7 +49,11 @@ Block is Equal
 
 // The right to draw the blocks that were set aside for a plan. It can't be copied or dropped, so a
 // program that would spend it twice or forget to close it doesn't compile.
-pub unique type Ticket<n> {
+pub unique type Ticket<n> { promise: Promise<n> } must finish
+
+// All that a ticket holds. A shared heap keeps these and not tickets, since it couldn't otherwise
+// be dropped at the end of its `with`.
+internal unique type Promise<n> {
   heap: HeapId,
   reserved: [u32; n],
   remaining: [u32; n],
@@ -60,7 +64,7 @@ pub unique type Ticket<n> {
   // The fewest that remained at first or just before any recycle. Only a recycle adds to what
   // remains, so a draw needn't keep track of the peak.
   fewest: [u32; n],
-} must finish
+}
   claim every index in 0..n {
     @fewest[index] <= @reserved[index] <= @received[index] and @remaining[index] <= @received[index]
   }
@@ -159,7 +163,9 @@ pub fn BlockHeap.reserve<n>(edit self, plan: Plan<n>) -> Ticket<n> fails Shortag
   }
 
   claim if succeeds {
-    @issued(result) and result.reserved == plan.needs and result.remaining == plan.needs
+    @issued(result)
+      and result.promise.reserved == plan.needs
+      and result.promise.remaining == plan.needs
   }
 
   claim if succeeds {
@@ -188,7 +194,15 @@ pub fn BlockHeap.reserve<n>(edit self, plan: Plan<n>) -> Ticket<n> fails Shortag
     received[index] = needed
   }
 
-  Ticket { heap: @id, reserved: plan.needs, remaining: plan.needs, received, fewest: plan.needs }
+  Ticket {
+    promise: Promise {
+      heap: @id,
+      reserved: plan.needs,
+      remaining: plan.needs,
+      received,
+      fewest: plan.needs,
+    },
+  }
 }
 
 // This has a name so that claims can allow this one panic.
@@ -198,17 +212,26 @@ internal fn too_many_tickets() -> never { panic("one heap has 2^63 tickets open"
 pub spec fn BlockHeap.is_same_heap<n>(self, other: BlockHeap<n>) -> Bool { @id == other.id }
 
 // Whether a ticket came from this heap. No other heap accepts it.
-pub fn BlockHeap.issued<n>(self, ticket: Ticket<n>) -> Bool { ticket.heap == @id }
+pub fn BlockHeap.issued<n>(self, ticket: Ticket<n>) -> Bool { @made(ticket.promise) }
+
+internal fn BlockHeap.made<n>(self, promise: Promise<n>) -> Bool { promise.heap == @id }
+
+internal fn Ticket.into_promise<n>(take self) -> Promise<n> {
+  Ticket { promise } = take self
+  promise
+}
 
 // How many more blocks of a class the ticket can draw.
-pub fn Ticket.left<n>(self, class: Class<n>) -> u32 { @remaining[class.index] }
+pub fn Ticket.left<n>(self, class: Class<n>) -> u32 { @promise.left(class) }
+
+internal fn Promise.left<n>(self, class: Class<n>) -> u32 { @remaining[class.index] }
 
 // How many blocks of a class the ticket could draw at first.
-pub spec fn Ticket.promised<n>(self, class: Class<n>) -> u32 { @reserved[class.index] }
+pub spec fn Ticket.promised<n>(self, class: Class<n>) -> u32 { @promise.reserved[class.index] }
 
 // How many blocks of a class have been recycled into the ticket.
 pub spec fn Ticket.recycled<n>(self, class: Class<n>) -> Int {
-  @received[class.index] - @reserved[class.index]
+  @promise.received[class.index] - @promised(class)
 }
 
 // How far the ticket's draws are ahead of its recycles.
@@ -216,7 +239,7 @@ pub spec fn Ticket.level<n>(self, class: Class<n>) -> Int { @promised(class) - @
 
 // The highest that its level has been.
 pub spec fn Ticket.peak<n>(self, class: Class<n>) -> Int {
-  max(@promised(class) - @fewest[class.index], @level(class))
+  max(@promised(class) - @promise.fewest[class.index], @level(class))
 }
 
 // Returns one of a ticket's blocks, in constant time. Its bytes aren't cleared. It panics if the
@@ -227,8 +250,9 @@ pub inline fn BlockHeap.draw<n>(edit self, edit ticket: Ticket<n>, class: Class<
   require @issued(ticket), ticket.left(class) > 0
 
   claim never allocates
-  claim @issued(ticket) and ticket.reserved == (old ticket).reserved
-  claim ticket.received == (old ticket).received and ticket.fewest == (old ticket).fewest
+  claim @issued(ticket) and ticket.promise.reserved == (old ticket).promise.reserved
+  claim ticket.promise.received == (old ticket).promise.received
+    and ticket.promise.fewest == (old ticket).promise.fewest
   claim result.class == class and @has(result) and not (old self).has(result)
   claim @differs_only_in(old self, result)
   claim every other: Class<n> {
@@ -237,7 +261,17 @@ pub inline fn BlockHeap.draw<n>(edit self, edit ticket: Ticket<n>, class: Class<
       and @available(other) == (old self).available(other)
   }
 
-  ticket.remaining[class.index] -= 1
+  @draw_on(edit ticket.promise, class)
+}
+
+internal inline fn BlockHeap.draw_on<n>(
+  edit self,
+  edit promise: Promise<n>,
+  class: Class<n>,
+) -> Block<n> {
+  proved require @made(promise) and promise.left(class) > 0
+
+  promise.remaining[class.index] -= 1
   (index, generation) = @pools[class.index].draw()
   Block { class, index, generation, heap: @id }
 }
@@ -253,8 +287,9 @@ pub inline fn BlockHeap.try_draw<n>(
   claim never allocates
   claim (result is none) == ((old ticket).left(class) == 0)
   claim if result is none { identical(self, old self) and identical(ticket, old ticket) }
-  claim @issued(ticket) and ticket.reserved == (old ticket).reserved
-  claim ticket.received == (old ticket).received and ticket.fewest == (old ticket).fewest
+  claim @issued(ticket) and ticket.promise.reserved == (old ticket).promise.reserved
+  claim ticket.promise.received == (old ticket).promise.received
+    and ticket.promise.fewest == (old ticket).promise.fewest
   claim if result is some(block) {
     block.class == class
       and @has(block)
@@ -278,7 +313,7 @@ pub inline fn BlockHeap.recycle<n>(edit self, edit ticket: Ticket<n>, block: Blo
   require @issued(ticket), @has(block)
 
   claim never allocates
-  claim @issued(ticket) and ticket.reserved == (old ticket).reserved
+  claim @issued(ticket) and ticket.promise.reserved == (old ticket).promise.reserved
   claim @has_freed(block) and not @has(block) and @differs_only_in(old self, block)
   claim every class: Class<n> {
     added = Int(class == block.class)
@@ -289,13 +324,19 @@ pub inline fn BlockHeap.recycle<n>(edit self, edit ticket: Ticket<n>, block: Blo
       and @available(class) == (old self).available(class)
   }
 
+  @recycle_into(edit ticket.promise, block)
+}
+
+internal inline fn BlockHeap.recycle_into<n>(edit self, edit promise: Promise<n>, block: Block<n>) {
+  proved require @made(promise) and @has(block)
+
   index = block.class.index
-  received = ticket.received[index].checked_add(1) else count_is_full()
+  received = promise.received[index].checked_add(1) else count_is_full()
   @pools[index].free(block.index)
   @pools[index].reserve(1)
-  ticket.received[index] = received
-  ticket.fewest[index] = min(ticket.fewest[index], ticket.remaining[index])
-  ticket.remaining[index] += 1
+  promise.received[index] = received
+  promise.fewest[index] = min(promise.fewest[index], promise.remaining[index])
+  promise.remaining[index] += 1
 }
 
 // This has a name so that claims can allow this one panic.
@@ -309,7 +350,7 @@ pub inline fn BlockHeap.close<n>(edit self, take ticket: Ticket<n>) -> ignorable
   claim never allocates
   claim @open_tickets == old @open_tickets - 1
   claim every index in 0..n {
-    @pools[index].is_rebooked((old @pools)[index], -Int((old ticket).remaining[index]))
+    @pools[index].is_rebooked((old @pools)[index], -Int((old ticket).promise.remaining[index]))
   }
 
   claim every class: Class<n> {
@@ -328,7 +369,7 @@ pub inline fn BlockHeap.close<n>(edit self, take ticket: Ticket<n>) -> ignorable
       and (usage.recycled > 0 or usage.unused() == (old ticket).left(class))
   }
 
-  Ticket { reserved, remaining, received, fewest, .. } = take ticket
+  Promise { reserved, remaining, received, fewest, .. } = ticket.into_promise()
   @open_tickets -= 1
   var classes =
     [Usage { block_size: 0, reserved: 0, drawn: 0, recycled: 0, peak: 0, released: 0 }; n]

@@ -42,5 +42,5 @@ refused not-finished 'if heap.available(only) == 0 { return }' "$close"
 refused unmet-trait 'heap.close(copy ticket)' "$close"
 refused use-after-move 'heap.close(ticket)' "$close"
 refused unmet-trait 'var twin = copy heap' '_ = twin.allocate(only)' "$close"
-refused private-field 'ticket.remaining[0] += 1' "$close"
+refused private-field 'ticket.promise.remaining[0] += 1' "$close"
 refused private-field 'var block = heap.draw(edit ticket, only)' 'block.index = 0' "$close"
