@@ -53,7 +53,7 @@ pub unique type Ticket<n> { promise: Promise<n> } must finish
 
 // All that a ticket holds. A shared heap keeps these and not tickets, since it couldn't otherwise
 // be dropped at the end of its `with`.
-internal unique type Promise<n> {
+internal type Promise<n> {
   heap: HeapId,
   reserved: [u32; n],
   remaining: [u32; n],
@@ -220,6 +220,8 @@ internal fn Ticket.into_promise<n>(take self) -> Promise<n> {
   Ticket { promise } = take self
   promise
 }
+
+internal fn Promise.into_ticket<n>(take self) -> Ticket<n> { Ticket { promise: self } }
 
 // How many more blocks of a class the ticket can draw.
 pub fn Ticket.left<n>(self, class: Class<n>) -> u32 { @promise.left(class) }

@@ -11,6 +11,7 @@ import ./promised {
   Block, BlockHeap, Class, Link, Plan, Report, SizeClass, Ticket, TicketsOpen, count_is_full,
   link_size, too_many_tickets,
 }
+import ./sharing { SharedHeap, SharedTicket }
 
 // A description as a caller thinks of it.
 pub type Description<n> =
@@ -685,6 +686,57 @@ pub fn ask<n>(heap: BlockHeap<n>, ticket: Ticket<n>, class: Class<n>, bytes: Siz
   if heap.block_at(class, index) is some(block) and heap.has(block) { _ = heap.bytes(block).size }
 }
 
+// Whatever a job asks of a shared heap, and however wrongly, the call returns. So nothing panics
+// behind the lock.
+pub fn share<n>(
+  edit heap: SharedHeap<n>,
+  ticket: SharedTicket,
+  plan: Plan<n>,
+  call: SharedCall<n>,
+) {
+  claim never panics except [worn_out, count_is_full, too_many_tickets]
+  claim terminates
+
+  match call {
+    :reserve => heap.reserve(ticket, plan)
+    :draw(class) => _ = heap.draw(ticket, class)
+    :recycle(block) => heap.recycle(ticket, block)
+    :close => heap.close(ticket)
+    :release => heap.release(ticket)
+    :allocate(class) => _ = heap.allocate(class)
+    :free(block) => heap.free(block)
+    :free_all => heap.free_all()
+    :read_bytes(block, offset, bytes) => {
+      var buffer = copy bytes
+      heap.read_bytes(block, offset, edit buffer)
+    }
+    :write_bytes(block, offset, bytes) => heap.write_bytes(block, offset, bytes)
+    :copy_bytes(from, from_offset, to, to_offset, length) =>
+      heap.copy_bytes(from, from_offset, to, to_offset, length)
+    :count(class) => _ = (heap.available(class), heap.reserved(class))
+    :class_for(bytes) => _ = heap.class_for(bytes)
+    :follow(target) => _ = heap.follow(target)
+    :block_at(class, index) => _ = heap.block_at(class, index)
+  }
+}
+
+pub type SharedCall<n> =
+  | reserve
+  | draw(Class<n>)
+  | recycle(Block<n>)
+  | close
+  | release
+  | allocate(Class<n>)
+  | free(Block<n>)
+  | free_all
+  | read_bytes(Block<n>, Int, List<u8>)
+  | write_bytes(Block<n>, Int, List<u8>)
+  | copy_bytes(Block<n>, Int, Block<n>, Int, Int)
+  | count(Class<n>)
+  | class_for(Size)
+  | follow(Link)
+  | block_at(Class<n>, u32)
+
 // A heap's life: it's made, others use it, I take a path that my description allows, and then I
 // keep a block for a while and free or recycle it.
 pub type Story<n> {
@@ -696,6 +748,7 @@ pub type Story<n> {
   later: List<Action<n>>,
   recycled_into: Size?,
   last_use: Use<n>,
+  shared_call: SharedCall<n>,
 }
   claim allows(@description, @path)
   claim keeps_to(@turns, @path)
@@ -745,13 +798,15 @@ fn from_the_start<n>(story: Story<n>) {
 }
 
 // Calls each generic function that has claims, since only those that are called are proved.
-fn call_everything<n>(story: Story<n>) {
+fn call_everything<n>(story: Story<n>, shared_ticket: SharedTicket) {
   from_the_start(story)
 
   var heap = make(story.classes)
   one_heap_only(heap, BlockHeap.new(story.classes))
   class = heap.class_for(1) else return
   plan = Plan.block(class)
+  var shared_heap = SharedHeap.new(story.classes)
+  share(edit shared_heap, shared_ticket, plan, story.shared_call)
   describe(class, [plan], 1, plan)
   _ = only_draw(class, [plan, Plan<n>.nothing()], 1, plan)
   ticket = heap.reserve(plan)
@@ -764,8 +819,8 @@ fn call_everything<n>(story: Story<n>) {
   if heap.has(block) and size_of(heap, block) >= link_size { use_links(edit heap, block, 0, other) }
 }
 
-pub fn at_each_size(one: Story<1>, few: Story<3>, many: Story<100>) {
-  call_everything(one)
-  call_everything(few)
-  call_everything(many)
+pub fn at_each_size(one: Story<1>, few: Story<3>, many: Story<100>, ticket: SharedTicket) {
+  call_everything(one, ticket)
+  call_everything(few, ticket)
+  call_everything(many, ticket)
 }
