@@ -1,7 +1,7 @@
 # Notes
 
 ## Rules that must always hold
-1. Once my description is accepted, any path that it allows gets all of its blocks, including those it counts on recycling, whatever other callers do or recycle.
+1. Once my description is accepted, any path that it allows gets all of its blocks, including those it counts on recycling, whatever other callers do or recycle. There's one limit: a `BlockHeap`'s calls panic on misuse, and behind a plain lock anyone's panic ends the process, with my update. A `SharedHeap` has no such limit.
 2. In each class, a plan reserves exactly the highest level that one of its paths reaches: never less, and never more. A level starts at 0, rises by one at each draw, and falls by one for each block recycled. So alternatives reserve the larger need, and without recycling, sequences reserve the sum and a repeat reserves its bound times its body.
 3. I'm refused only if some class really is short, and a refusal leaves the heap unchanged.
 4. Nobody else is given my block, or any of its bytes, until I free or recycle it, or the heap is emptied. `block_at` is the one unchecked way around this: a stale index gives the next owner's block.
@@ -16,10 +16,12 @@
 13. The count that emptying gives is exactly the number of blocks that it freed.
 14. Emptying never takes a block from an update whose ticket is open, and a refused emptying changes nothing.
 15. Sixteen bytes never give a block if they hold four signed 32-bit numbers, least significant byte first, each from -1,000,000,000 to 1,000,000,000.
+16. In a `SharedHeap`, no job's misuse ends the process or loses a block. It's refused to that caller, and changes nothing.
 
 ## Other rules
 - Whoever makes a heap chooses its classes, and gives each a fixed number of blocks. Memory never moves from one class to another.
-- A draw beyond the plan panics, as other misuse does, even behind a lock, where that ends the process. `try_draw` returns none instead. A ticket only counts blocks, so it doesn't notice draws that are out of order or come from two alternatives, as long as they fit the counts. It also accepts recycles that its plan didn't describe, and may then hold more than it reserved.
+- Where a rule here says that a misuse of a heap panics, a `SharedHeap` refuses it instead. A call that's wrong in several ways gets the reason for its first wrong argument.
+- A draw beyond the plan panics, as other misuse does. `try_draw` returns none instead. A ticket only counts blocks, so it doesn't notice draws that are out of order or come from two alternatives, as long as they fit the counts. It also accepts recycles that its plan didn't describe, and may then hold more than it reserved.
 - Any of the heap's blocks in use can be recycled, whoever drew or allocated it. It then counts as freed in every rule here, except that its place goes to the ticket. The next draw needn't have the same memory. Recycling a freed block or another heap's, or into another heap's ticket, panics before anything changes.
 - For each class, a report gives the blocks that were reserved, drawn, recycled, unused and released, and the peak level. Unused is reserved less peak, and released is what closing made available. Without recycling, both are what wasn't drawn. The totals in bytes are for reserved, drawn and unused.
 - A report's text starts with "peaked at" just if the ticket recycled something, and then lists each class that reserved or recycled anything.

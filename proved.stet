@@ -701,11 +701,11 @@ pub fn share<n>(
     :reserve => heap.reserve(ticket, plan)
     :draw(class) => _ = heap.draw(ticket, class)
     :recycle(block) => heap.recycle(ticket, block)
-    :close => heap.close(ticket)
+    :close => _ = heap.close(ticket)
     :release => heap.release(ticket)
     :allocate(class) => _ = heap.allocate(class)
     :free(block) => heap.free(block)
-    :free_all => heap.free_all()
+    :free_all => _ = heap.free_all()
     :read_bytes(block, offset, bytes) => {
       var buffer = copy bytes
       heap.read_bytes(block, offset, edit buffer)

@@ -1,4 +1,7 @@
-// A heap that jobs can share, behind a lock. A panic there ends the process.
+// A heap that jobs can share, and that none of them can spoil for the others.
+//
+// A panic behind a lock ends the process, so every call here refuses a misuse before it reaches the
+// heap.
 
 pub module
 
@@ -20,6 +23,20 @@ type TicketId = tasks.Notify
 
 // Names a ticket that the heap keeps. `with_ticket` only lends it, so it can't be lost.
 pub unique type SharedTicket { id: TicketId }
+
+// Why a call was refused. It changed nothing.
+pub type Misuse = ticket_not_open | no_block_left | block_not_in_use | outside_block
+
+Misuse is Shown {
+  fn text(self) -> Text {
+    match self {
+      :ticket_not_open => "the ticket was closed, or is another heap's"
+      :no_block_left => "the ticket has no block left in that class"
+      :block_not_in_use => "the block was freed, or is another heap's"
+      :outside_block => "the range isn't inside its block"
+    }
+  }
+}
 
 // Takes all of the blocks' memory from the system, as BlockHeap.new does.
 pub fn SharedHeap.new<n>(classes: [SizeClass; n]) -> SharedHeap<n> uses tasks {
@@ -53,34 +70,43 @@ internal fn SharedHeap.reserve<n>(edit self, ticket: SharedTicket, plan: Plan<n>
 
 // Closes a ticket, unless it's closed already.
 internal fn SharedHeap.release<n>(edit self, ticket: SharedTicket) {
-  if @open.has(ticket.id) { @close(ticket) }
+  _ = @close(ticket) catch _ {}
 }
 
 // Returns one of a ticket's blocks. Its bytes aren't cleared.
-pub fn SharedHeap.draw<n>(edit self, ticket: SharedTicket, class: Class<n>) -> Block<n> {
+pub fn SharedHeap.draw<n>(edit self, ticket: SharedTicket, class: Class<n>) -> Block<n>
+    fails Misuse {
   claim never panics
   claim never allocates
+  claim fails == ((old self).left(ticket, class) == 0)
+  claim if fails { identical(self, old self) }
 
-  edit promise = @open.get(ticket.id) else panic("the ticket isn't open")
+  edit promise = @open.get(ticket.id) else fail :ticket_not_open
+  if promise.left(class) == 0 { fail :no_block_left }
   prove holds(@heap, promise, class)
   @heap.draw_on(edit promise, class)
 }
 
 // Frees any block that's in use, and gives the ticket one more of its class to draw.
-pub fn SharedHeap.recycle<n>(edit self, ticket: SharedTicket, block: Block<n>) {
+pub fn SharedHeap.recycle<n>(edit self, ticket: SharedTicket, block: Block<n>) fails Misuse {
   claim never panics except [worn_out, count_is_full]
   claim never allocates
+  claim succeeds == ((old @open).has(ticket.id) and (old @heap).has(block))
+  claim if fails { identical(self, old self) }
 
-  edit promise = @open.get(ticket.id) else panic("the ticket isn't open")
+  edit promise = @open.get(ticket.id) else fail :ticket_not_open
+  if not @heap.has(block) { fail :block_not_in_use }
   @heap.recycle_into(edit promise, block)
 }
 
 // Gives back all that a ticket has left, and reports what it did.
-pub fn SharedHeap.close<n>(edit self, ticket: SharedTicket) -> ignorable Report<n> {
+pub fn SharedHeap.close<n>(edit self, ticket: SharedTicket) -> Report<n> fails Misuse {
   claim never panics
   claim never allocates
+  claim succeeds == (old @open).has(ticket.id) and not @open.has(ticket.id)
+  claim if fails { identical(self, old self) }
 
-  promise = @open.swap_remove(ticket.id) else panic("the ticket isn't open")
+  promise = @open.swap_remove(ticket.id) else fail :ticket_not_open
   prove every class: Class<n> { holds(@heap, promise, class) }
   prove every index in 0..n { holds(@heap, promise, Class<n>.at(index)) }
 
@@ -94,32 +120,44 @@ pub fn SharedHeap.allocate<n>(edit self, class: Class<n>) -> Block<n>? {
   @heap.allocate(class)
 }
 
-pub fn SharedHeap.free<n>(edit self, block: Block<n>) {
+pub fn SharedHeap.free<n>(edit self, block: Block<n>) fails Misuse {
   claim never panics except [worn_out]
   claim never allocates
+  claim succeeds == (old @heap).has(block)
+  claim if fails { identical(self, old self) }
 
+  if not @heap.has(block) { fail :block_not_in_use }
   @heap.free(block)
 }
 
 // Frees every block that's in use and returns how many there were, unless a ticket is open.
-pub fn SharedHeap.free_all<n>(edit self) -> ignorable Int fails TicketsOpen {
+pub fn SharedHeap.free_all<n>(edit self) -> Int fails TicketsOpen {
   claim never panics except [worn_out]
 
   @heap.free_all()
 }
 
 // Fills a buffer with a block's bytes, starting at an offset.
-pub fn SharedHeap.read_bytes<n>(self, block: Block<n>, offset: Int, edit buffer: [u8]) {
+pub fn SharedHeap.read_bytes<n>(self, block: Block<n>, offset: Int, edit buffer: [u8])
+    fails Misuse {
   claim never panics
   claim never allocates
+  claim succeeds == is_inside(@heap, block, offset, buffer.size)
+  claim buffer
+    == if succeeds { @heap.bytes(block)[offset..offset + buffer.size] } else { old buffer }
 
+  check_range(@heap, block, offset, buffer.size)
   buffer.copy_from(@heap.bytes(block)[offset..offset + buffer.size])
 }
 
-pub fn SharedHeap.write_bytes<n>(edit self, block: Block<n>, offset: Int, bytes: [u8]) {
+pub fn SharedHeap.write_bytes<n>(edit self, block: Block<n>, offset: Int, bytes: [u8])
+    fails Misuse {
   claim never panics
   claim never allocates
+  claim succeeds == is_inside(old @heap, block, offset, bytes.size)
+  claim if fails { identical(self, old self) }
 
+  check_range(@heap, block, offset, bytes.size)
   @heap.bytes(block)[offset..offset + bytes.size].copy_from(bytes)
 }
 
@@ -131,11 +169,23 @@ pub fn SharedHeap.copy_bytes<n>(
   to: Block<n>,
   to_offset: Int,
   length: Int,
-) {
+) fails Misuse {
   claim never panics
   claim never allocates
+  claim succeeds
+    == (is_inside(old @heap, from, from_offset, length)
+      and is_inside(old @heap, to, to_offset, length))
+  claim if fails { identical(self, old self) }
 
+  check_range(@heap, from, from_offset, length)
+  check_range(@heap, to, to_offset, length)
   @heap.copy_bytes(from, from_offset, to, to_offset, length)
+}
+
+// Offsets and lengths aren't Sizes, so that a negative one is refused and doesn't panic.
+fn check_range<n>(heap: BlockHeap<n>, block: Block<n>, offset: Int, length: Int) fails Misuse {
+  if not heap.has(block) { fail :block_not_in_use }
+  if offset < 0 or length < 0 or offset > heap.bytes(block).size - length { fail :outside_block }
 }
 
 // These answer as a BlockHeap does.
@@ -150,6 +200,16 @@ pub fn SharedHeap.follow<n>(self, target: Link) -> Block<n>? { @heap.follow(targ
 
 pub fn SharedHeap.block_at<n>(self, class: Class<n>, index: u32) -> Block<n>? {
   @heap.block_at(class, index)
+}
+
+// How many more blocks of a class a ticket can draw, which is none unless it's open in this heap.
+spec fn SharedHeap.left<n>(self, ticket: SharedTicket, class: Class<n>) -> Int {
+  if @open.get(ticket.id) is some(promise) { promise.left(class) } else { 0 }
+}
+
+// Whether a block is this heap's and in use, and a range is wholly inside it.
+spec fn is_inside<n>(heap: BlockHeap<n>, block: Block<n>, offset: Int, length: Int) -> Bool {
+  heap.has(block) and 0 <= offset <= offset + length <= heap.block_size(block.class)
 }
 
 spec fn owed<n>(open: Map<TicketId, Promise<n>>, class: Class<n>) -> Int {

@@ -1,4 +1,5 @@
 import promised { Block, BlockHeap, Class, Plan, Shortage, SizeClass, Ticket }
+import sharing { SharedHeap }
 
 pub const small = Class<3>.at(0)
 pub const medium = Class<3>.at(1)
@@ -73,4 +74,13 @@ pub fn heap_of(nodes: u32, pages: u32 = 0) -> BlockHeap<2> {
 
 pub fn allocate_nodes(edit heap: BlockHeap<2>, count: Size) -> List<Block<2>> {
   List.filled_by(count, _ => must_allocate(edit heap, node))
+}
+
+pub fn plan_nodes(count: Size) -> Plan<2> { Plan.repeat(count, Plan.block(node)) }
+
+pub fn shared_heap_of(node_count: u32, page_count: u32 = 0) -> SharedHeap<2> {
+  SharedHeap.new([
+    SizeClass { block_size: 64, block_count: node_count },
+    SizeClass { block_size: 512, block_count: page_count },
+  ])
 }

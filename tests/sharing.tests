@@ -2,8 +2,6 @@
 
 import cores
 import promised { Block, BlockHeap, Class, Link, Plan, Ticket, TicketsOpen }
-import sim
-import tasks
 import ./helpers { availability, heap_with, large, plan_for, small }
 
 locked port Memory = LockedHeap
@@ -173,22 +171,5 @@ test "a heap is emptied while others draw, and each block is kept and then count
     })
 
     expect Memory.availability() == [4, 0, 2]
-  }
-}
-
-test "another job's second free doesn't end my update" {
-  sim.allow_panics(1)
-  with Memory = LockedHeap { heap: heap_with(10, 0, 0) } {
-    var mine = Memory.reserve(plan_for(2, 0, 0)) else panic("the heap has room")
-    _ = Memory.draw(edit mine, small, 7)
-    tasks.isolated(() => {
-      theirs = Memory.allocate(small) else panic("the heap has room")
-      Memory.free(theirs)
-      Memory.free(theirs)
-    }) catch tasks.StopReport(_) {}
-
-    _ = Memory.draw(edit mine, small, 7)
-    Memory.close(take mine)
-    expect Memory.availability() == [8, 0, 0]
   }
 }

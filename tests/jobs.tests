@@ -1,0 +1,173 @@
+// Jobs share a heap as README.md shows, and some of them misuse it.
+
+import cores
+import promised { Block, Link, Plan, Shortage, TicketsOpen, link_size }
+import sharing { Misuse, SharedHeap, SharedTicket, with_ticket }
+import tasks
+import ./helpers { node, page, plan_nodes, shared_heap_of }
+
+locked port Memory = SharedHeap<2>
+locked port Other = SharedHeap<2>
+
+fn counts() -> (u32, u32) { (Memory.available(node), Memory.reserved(node)) }
+
+fn must_allocate() -> Block<2> { Memory.allocate(node) else panic("the heap has room") }
+
+fn contents(block: Block<2>) -> [u8; 64] {
+  var bytes = [u8(0); 64]
+  Memory.read_bytes(block, 0, edit bytes)
+  bytes
+}
+
+fn misbehave() {
+  with_ticket(Memory, Plan<2>.nothing(), theirs => {
+    b = Memory.allocate(node) else return
+    expect Memory.copy_bytes(b, 0, b, 64, 1) fails :outside_block
+    Memory.free(b)
+
+    var buffer = [u8(1)]
+    expect Memory.free(b) fails :block_not_in_use
+    expect Memory.recycle(theirs, b) fails :block_not_in_use
+    expect Memory.read_bytes(b, 0, edit buffer) fails :block_not_in_use
+    expect Memory.write_bytes(b, 0, buffer) fails :block_not_in_use
+    expect Memory.draw(theirs, node) fails :no_block_left
+    _ = Memory.close(theirs)
+  })
+}
+
+test "another job's misuses are refused, and don't end my update" with Memory = shared_heap_of(10) {
+  with_ticket(Memory, plan_nodes(2), mine => {
+    _ = Memory.draw(mine, node)
+    tasks.isolated(misbehave)
+    _ = Memory.draw(mine, node)
+    expect "{Memory.close(mine)}" == "drew 2 of 2 x 64 B, and left 0 of 128 bytes unused"
+  })
+
+  expect counts() == (8, 0)
+}
+
+fn expect_not_open(ticket: SharedTicket, block: Block<2>) {
+  expect Memory.draw(ticket, node) fails :ticket_not_open
+  expect Memory.recycle(ticket, block) fails :ticket_not_open
+  expect Memory.close(ticket) fails :ticket_not_open
+}
+
+test "a closed ticket is refused, even once another is open" with Memory = shared_heap_of(3) {
+  block = must_allocate()
+  with_ticket(Memory, plan_nodes(2), closed => {
+    _ = Memory.close(closed)
+    with_ticket(Memory, plan_nodes(2), _ => {
+      expect_not_open(closed, block)
+      expect counts() == (0, 2)
+    })
+  })
+
+  expect counts() == (2, 0)
+}
+
+test "another heap's ticket or block is refused, and stays good in its own"
+    with Memory = shared_heap_of(2), Other = shared_heap_of(2) {
+  mine = must_allocate()
+  with_ticket(Memory, plan_nodes(1), ticket => with_ticket(Other, plan_nodes(2), foreign => {
+    block = Other.draw(foreign, node)
+    var buffer = [u8(1)]
+    expect_not_open(foreign, mine)
+    expect Memory.free(block) fails :block_not_in_use
+    expect Memory.recycle(ticket, block) fails :block_not_in_use
+    expect Memory.read_bytes(block, 0, edit buffer) fails :block_not_in_use
+    expect Memory.write_bytes(block, 0, buffer) fails :block_not_in_use
+    expect Memory.copy_bytes(block, 0, mine, 0, 1) fails :block_not_in_use
+    expect Memory.copy_bytes(mine, 0, block, 0, 1) fails :block_not_in_use
+    expect counts() == (0, 1)
+    Other.recycle(foreign, block)
+  }))
+
+  expect counts() == (1, 0) and Other.available(node) == 2
+}
+
+test "a range that isn't inside its block is refused" with Memory = shared_heap_of(1) {
+  block = must_allocate()
+  Memory.write_bytes(block, 0, [7; 64])
+  offset = each(Int.min_value(), -1, 63, 64, 65, Int.max_value())
+  var buffer = [u8(1), 2]
+  expect Memory.read_bytes(block, offset, edit buffer) fails :outside_block
+  expect Memory.write_bytes(block, offset, buffer) fails :outside_block
+  expect Memory.copy_bytes(block, offset, block, 0, 2) fails :outside_block
+  expect Memory.copy_bytes(block, 0, block, offset, 2) fails :outside_block
+  expect Memory.copy_bytes(block, 2, block, 0, offset) fails :outside_block
+  expect buffer == [1, 2] and contents(block) == [7; 64]
+}
+
+test "bytes and links are written, copied and read back" with Memory = shared_heap_of(2, 1) {
+  (a, b) = (must_allocate(), must_allocate())
+  Memory.write_bytes(b, 0, [7; 64])
+  var bytes = [u8(0); link_size]
+  a.link().store(edit bytes, 0)
+  Memory.write_bytes(a, 48, bytes)
+  Memory.copy_bytes(a, 48, b, 3, link_size)
+  Memory.copy_bytes(a, 64, b, 64, 0)
+  expect contents(b) == concat([[7; 3], bytes, [7; 45]])
+
+  var found = [u8(0); link_size]
+  Memory.read_bytes(b, 3, edit found)
+  expect Memory.follow(Link.load(found, 0)) == a
+  expect Memory.block_at(node, b.index) == b and Memory.class_for(65) == page
+}
+
+data GaveUp {}
+
+test "a ticket is closed when its update returns or fails" with Memory = shared_heap_of(5) {
+  expect with_ticket(Memory, plan_nodes(3), ticket => Memory.draw(ticket, node).class) == node
+  expect counts() == (4, 0)
+  expect with_ticket(Memory, plan_nodes(3), ticket => {
+    _ = Memory.draw(ticket, node)
+    expect Memory.free_all() fails TicketsOpen { count: 1 }
+    fail GaveUp {}
+  }) fails GaveUp {}
+
+  expect counts() == (3, 0) and Memory.free_all() == 2
+}
+
+test "a refused plan opens no ticket, and its update isn't run" with Memory = shared_heap_of(1) {
+  expect with_ticket(Memory, plan_nodes(2), _ => { fail GaveUp {} }) fails Shortage {
+    class_index: 0,
+    needed: 2,
+    available: 1,
+  }
+
+  expect Memory.free_all() == 0
+}
+
+// Moves its mark through three blocks, with only two reserved.
+fn rebuild(mark: u8) {
+  with_ticket(Memory, plan_nodes(2), ticket => {
+    var current = Memory.draw(ticket, node)
+    Memory.write_bytes(current, 0, [mark; 64])
+    for _ in 0..2 {
+      next = Memory.draw(ticket, node)
+      Memory.copy_bytes(current, 0, next, 0, 64)
+      Memory.recycle(ticket, current)
+      current = next
+    }
+
+    expect contents(current) == [mark; 64]
+    Memory.free(current)
+  }) catch Shortage(_) {}
+}
+
+test "updates on several cores finish, while others misuse the heap and empty it"
+    with Memory = shared_heap_of(4) {
+  simulate(only: [], () => {
+    _ = cores.map([u8(0), 1, 2, 3], caller => match caller {
+      0 => misbehave()
+      1 => for _ in 0..3 {
+        expect (Memory.free_all() catch _ { 0 }) == 0
+      }
+      else => rebuild(caller)
+    })
+  })
+
+  expect counts() == (4, 0)
+}
+
+expect "{Misuse.no_block_left}" == "the ticket has no block left in that class"
