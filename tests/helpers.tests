@@ -1,5 +1,6 @@
 import promised { Block, BlockHeap, Class, Plan, Shortage, SizeClass, Ticket }
 import sharing { SharedHeap }
+import tasks
 
 pub const small = Class<3>.at(0)
 pub const medium = Class<3>.at(1)
@@ -83,4 +84,15 @@ pub fn shared_heap_of(node_count: u32, page_count: u32 = 0) -> SharedHeap<2> {
     SizeClass { block_size: 64, block_count: node_count },
     SizeClass { block_size: 512, block_count: page_count },
   ])
+}
+
+pub type Stop = by_panic | by_memory_limit
+
+pub const limits = tasks.Limits { memory: 1 << 20 }
+
+pub fn get_stopped(stop: Stop) {
+  match stop {
+    :by_panic => panic("the caller has a bug")
+    :by_memory_limit => _ = List.filled(100 << 20, u8(1))
+  }
 }

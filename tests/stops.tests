@@ -4,7 +4,7 @@
 import promised { BlockHeap, Plan, Ticket, TicketsOpen }
 import sim
 import tasks
-import ./helpers { draw_one, heap_with, must_reserve, plan_for, small }
+import ./helpers { Stop, draw_one, get_stopped, heap_with, limits, must_reserve, plan_for, small }
 
 // Each operation is for small blocks.
 port Memory {
@@ -50,17 +50,6 @@ fn LockedHeap.finish(take self) {
 
 // Unlike a ticket, this is cleaned up however its task ends.
 unique type Lease { id: Int } cleanup Memory.give_back(id)
-
-type Stop = by_panic | by_memory_limit
-
-const limits = tasks.Limits { memory: 1 << 20 }
-
-fn get_stopped(stop: Stop) {
-  match stop {
-    :by_panic => panic("the caller has a bug")
-    :by_memory_limit => _ = List.filled(100 << 20, u8(1))
-  }
-}
 
 test "a stopped task's blocks stay reserved, and other promises are still kept" {
   sim.allow_panics(1)
