@@ -1,5 +1,7 @@
 // Jobs share a heap as README.md shows, and some of them are stopped with tickets open.
 
+import cores
+import promised { TicketsOpen }
 import sharing { SharedHeap, with_ticket }
 import sim
 import tasks
@@ -35,4 +37,82 @@ test "healthy tasks' tickets are closed when another task of their job panics"
 
   expect counts() == (10, 0)
   expect Memory.free_all() == 0
+}
+
+type Few = u8 where it <= 2
+type Ending = returns | closes | fails_early | stopped(Stop)
+
+// A task reserves a block more than it draws, sleeps, and ends. It may be a job inside its job.
+data Task { draws: Few, seconds: Few, ending: Ending, is_isolated: Bool }
+
+// Any of these may be the first call after a stop.
+type Question = available | reserved | allocate | reserve | free_all
+
+data GaveUp {}
+
+// Counts draws apart from the heap. A task can't be stopped between a draw and its count.
+locked port Drawn = Tally { add, total }
+
+type Tally { count: Int = 0 }
+
+fn Tally.add(edit self) { @count += 1 }
+
+fn Tally.total(self) -> Int { @count }
+
+fn run_task(task: Task) {
+  with_ticket(Memory, plan_nodes(task.draws + 1), ticket => {
+    for _ in 0..task.draws {
+      _ = Memory.draw(ticket, node)
+      Drawn.add()
+    }
+
+    _ = tasks.sleep(1s * task.seconds)
+    match task.ending {
+      :returns => {}
+      :closes => _ = Memory.close(ticket)
+      :fails_early => fail GaveUp {}
+      :stopped(stop) => get_stopped(stop)
+    }
+  })
+}
+
+fn as_job<E: Copy>(work: fn() fails E) {
+  tasks.isolated(limits: limits, work) catch tasks.StopReport(_) {}
+}
+
+fn run_job(job: [Task]) {
+  as_job(() => tasks.each_index(job.size, at => if job[at].is_isolated {
+    as_job(() => run_task(job[at]))
+  } else {
+    run_task(job[at])
+  })) catch GaveUp(_) {}
+}
+
+const capacity = 20
+
+test "however jobs end, just what they drew is in use, and my ticket is still open" (
+  jobs: [[Task; 3]; 2],
+  first: Question,
+) with Memory = shared_heap_of(capacity), Drawn = Tally {} {
+  sim.allow_panics(6)
+  with_ticket(Memory, plan_nodes(1), mine => {
+    _ = cores.map(jobs, job => run_job(job))
+    spare = capacity - 1 - Drawn.total()
+    match first {
+      :available => expect Memory.available(node) == spare
+      :reserved => expect Memory.reserved(node) == 1
+      :allocate => {
+        blocks = List.filled_by(spare, _ => Memory.allocate(node) else panic("a block was lost"))
+        for block in blocks { Memory.free(block) }
+      }
+      :reserve => with_ticket(Memory, plan_nodes(spare), _ => {})
+      :free_all => expect Memory.free_all() fails TicketsOpen { count: 1 }
+    }
+
+    expect Memory.available(node) == spare and Memory.reserved(node) == 1
+    _ = Memory.draw(mine, node)
+  })
+
+  expect Memory.free_all() == Drawn.total() + 1
+  expect counts() == (capacity, 0)
 }
