@@ -16,7 +16,7 @@
 13. The count that emptying gives is exactly the number of blocks that it freed.
 14. Emptying never takes a block from an update whose ticket is open, and a refused emptying changes nothing.
 15. Sixteen bytes never give a block if they hold four signed 32-bit numbers, least significant byte first, each from -1,000,000,000 to 1,000,000,000.
-16. In a `SharedHeap`, no job's misuse ends the process or loses a block. It's refused to that caller, and changes nothing.
+16. In a `SharedHeap`, no job's misuse or stop ends the process or loses a block. A misuse is refused to that caller, and changes nothing. A stopped job's tickets are closed for it, whichever of its tasks held them.
 
 ## Other rules
 - Whoever makes a heap chooses its classes, and gives each a fixed number of blocks. Memory never moves from one class to another.
@@ -25,7 +25,8 @@
 - Any of the heap's blocks in use can be recycled, whoever drew or allocated it. It then counts as freed in every rule here, except that its place goes to the ticket. The next draw needn't have the same memory. Recycling a freed block or another heap's, or into another heap's ticket, panics before anything changes.
 - For each class, a report gives the blocks that were reserved, drawn, recycled, unused and released, and the peak level. Unused is reserved less peak, and released is what closing made available. Without recycling, both are what wasn't drawn. The totals in bytes are for reserved, drawn and unused.
 - A report's text starts with "peaked at" just if the ticket recycled something, and then lists each class that reserved or recycled anything.
-- A ticket that a stopped task lost stays open, so its blocks stay reserved and its heap can't be emptied. Other promises are still kept.
+- Outside a `SharedHeap`, a ticket that a stopped task lost stays open, so its blocks stay reserved and its heap can never be emptied. Other promises are still kept.
+- In a `SharedHeap`, a job is a unit of work, such as a `tasks.isolated` call. A ticket belongs to the job whose task reserved it, so it stays open if only a job inside that one is stopped. What a stopped job drew or allocated stays in use until it's freed or the heap is emptied, and nobody gets a report for its tickets.
 - Every page has been written before `BlockHeap.new` returns, but none is locked, so a system that has swap may still move them out. A program can call `ProcessControl.lock_memory` itself.
 - A plan is too large if it needs 2^32 or more blocks of a class, or if every path ends at a level of -2^32 or lower in one class. The failure names the first class where either is so, and has the same words for both. Many draws alone don't make a plan too large, and nor does a level that dips that low in the middle of a sequence.
 - Each part of a plan is judged as it's built. So one that's too large fails, even if it would then have been repeated zero times, or offset by another part.

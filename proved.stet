@@ -5,6 +5,7 @@
 
 part proofs/levels, proofs/worst_paths
 
+import cost
 import ./plan { highest, highest_pass, total }
 import ./pool { worn_out }
 import ./promised {
@@ -696,6 +697,7 @@ pub fn share<n>(
 ) {
   claim never panics except [worn_out, count_is_full, too_many_tickets]
   claim terminates
+  claim cost.wait_time() <= 0s
 
   match call {
     :reserve => heap.reserve(ticket, plan)

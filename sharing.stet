@@ -1,7 +1,8 @@
 // A heap that jobs can share, and that none of them can spoil for the others.
 //
 // A panic behind a lock ends the process, so every call here refuses a misuse before it reaches the
-// heap.
+// heap. A job that's stopped can't close its tickets, so they stay in here, and are closed for it
+// before any call whose answer could depend on them.
 
 pub module
 
@@ -13,10 +14,19 @@ import ./promised {
 }
 
 // Make a port from this, as in `locked port Memory = SharedHeap<1>`.
-pub port type SharedHeap<n> { heap: BlockHeap<n>, open: Map<TicketId, Promise<n>> = Map() }
+pub port type SharedHeap<n> {
+  heap: BlockHeap<n>,
+  open: Map<TicketId, OpenTicket<n>> = Map(),
+
+  // What tasks.end_wake_count was when stopped jobs were last looked for.
+  stops_seen: Int = 0,
+}
   // No block is lost: the heap holds blocks for just the tickets that can still be closed.
-  claim @heap.open_tickets == @open.size and every _, promise in @open { @heap.made(promise) }
+  claim @heap.open_tickets == @open.size and every _, each in @open { @heap.made(each.promise) }
   claim every class: Class<n> { @heap.reserved(class) == owed(@open, class) }
+
+// The job is the unit of work, such as a `tasks.isolated` call, whose task reserved the ticket.
+type OpenTicket<n> { promise: Promise<n>, job: tasks.UnitId }
 
 // No two are ever the same, even in different heaps.
 type TicketId = tasks.Notify
@@ -44,33 +54,61 @@ pub fn SharedHeap.new<n>(classes: [SizeClass; n]) -> SharedHeap<n> uses tasks {
 }
 
 // Reserves a plan's worst case and runs an update with the ticket, or else fails with a Shortage.
-// The ticket is closed when the update returns or fails, if the update hasn't closed it.
+// If the update doesn't close the ticket, that's done when it returns, fails or is stopped.
 pub fn with_ticket<n, R: Owned, E>(
   memory: port SharedHeap<n>,
   plan: Plan<n>,
   update: fn(SharedTicket) -> R fails E,
 ) -> R fails Shortage | E uses tasks {
   ticket = SharedTicket { id: TicketId.new() }
-  memory.reserve(ticket, plan)
-  result = update(ticket) catch failure {
+
+  // Nothing waits for this wake. If the job is stopped, it changes tasks.end_wake_count.
+  wake = ticket.id.wake_one_at_end()
+  result = {
+    memory.reserve(ticket, plan)
+    update(ticket)
+  } catch failure {
     memory.release(ticket)
+    wake.cancel()
     fail failure
   }
 
   memory.release(ticket)
+  wake.cancel()
   result
 }
 
-internal fn SharedHeap.reserve<n>(edit self, ticket: SharedTicket, plan: Plan<n>) fails Shortage {
+internal fn SharedHeap.reserve<n>(edit self, ticket: SharedTicket, plan: Plan<n>) fails Shortage
+    uses tasks {
   claim never panics except [too_many_tickets]
 
+  @close_for_stopped_jobs()
+
+  // The id is new, so this does nothing. But it lets the proof see that no ticket is overwritten.
   @release(ticket)
-  @open[ticket.id] = @heap.reserve(plan).into_promise()
+  promise = @heap.reserve(plan).into_promise()
+  @open[ticket.id] = OpenTicket { promise, job: tasks.current_unit() }
 }
 
 // Closes a ticket, unless it's closed already.
 internal fn SharedHeap.release<n>(edit self, ticket: SharedTicket) {
   _ = @close(ticket) catch _ {}
+}
+
+// This takes constant time, unless a job with a ticket has been stopped since the last call.
+fn SharedHeap.close_for_stopped_jobs<n>(edit self) {
+  claim never panics
+
+  stops = tasks.end_wake_count()
+  if stops == @stops_seen { return }
+  @stops_seen = stops
+
+  // Closing a ticket moves the last one into its place, so this starts from the end.
+  for at in reverse 0..@open.size {
+    invariant at <= @open.size
+
+    if @open.value_at(at).job.has_ended() { @release(SharedTicket { id: @open.key_at(at) }) }
+  }
 }
 
 // Returns one of a ticket's blocks. Its bytes aren't cleared.
@@ -81,10 +119,10 @@ pub fn SharedHeap.draw<n>(edit self, ticket: SharedTicket, class: Class<n>) -> B
   claim fails == ((old self).left(ticket, class) == 0)
   claim if fails { identical(self, old self) }
 
-  edit promise = @open.get(ticket.id) else fail :ticket_not_open
-  if promise.left(class) == 0 { fail :no_block_left }
-  prove holds(@heap, promise, class)
-  @heap.draw_on(edit promise, class)
+  edit found = @open.get(ticket.id) else fail :ticket_not_open
+  if found.promise.left(class) == 0 { fail :no_block_left }
+  prove holds(@heap, found.promise, class)
+  @heap.draw_on(edit found.promise, class)
 }
 
 // Frees any block that's in use, and gives the ticket one more of its class to draw.
@@ -94,9 +132,9 @@ pub fn SharedHeap.recycle<n>(edit self, ticket: SharedTicket, block: Block<n>) f
   claim succeeds == ((old @open).has(ticket.id) and (old @heap).has(block))
   claim if fails { identical(self, old self) }
 
-  edit promise = @open.get(ticket.id) else fail :ticket_not_open
+  edit found = @open.get(ticket.id) else fail :ticket_not_open
   if not @heap.has(block) { fail :block_not_in_use }
-  @heap.recycle_into(edit promise, block)
+  @heap.recycle_into(edit found.promise, block)
 }
 
 // Gives back all that a ticket has left, and reports what it did.
@@ -106,7 +144,7 @@ pub fn SharedHeap.close<n>(edit self, ticket: SharedTicket) -> Report<n> fails M
   claim succeeds == (old @open).has(ticket.id) and not @open.has(ticket.id)
   claim if fails { identical(self, old self) }
 
-  promise = @open.swap_remove(ticket.id) else fail :ticket_not_open
+  OpenTicket { promise, .. } = @open.swap_remove(ticket.id) else fail :ticket_not_open
   prove every class: Class<n> { holds(@heap, promise, class) }
   prove every index in 0..n { holds(@heap, promise, Class<n>.at(index)) }
 
@@ -114,9 +152,10 @@ pub fn SharedHeap.close<n>(edit self, ticket: SharedTicket) -> Report<n> fails M
 }
 
 // Returns a block without a ticket, or none if the class has none available.
-pub fn SharedHeap.allocate<n>(edit self, class: Class<n>) -> Block<n>? {
+pub fn SharedHeap.allocate<n>(edit self, class: Class<n>) -> Block<n>? uses tasks {
   claim never panics
 
+  @close_for_stopped_jobs()
   @heap.allocate(class)
 }
 
@@ -131,9 +170,10 @@ pub fn SharedHeap.free<n>(edit self, block: Block<n>) fails Misuse {
 }
 
 // Frees every block that's in use and returns how many there were, unless a ticket is open.
-pub fn SharedHeap.free_all<n>(edit self) -> Int fails TicketsOpen {
+pub fn SharedHeap.free_all<n>(edit self) -> Int fails TicketsOpen uses tasks {
   claim never panics except [worn_out]
 
+  @close_for_stopped_jobs()
   @heap.free_all()
 }
 
@@ -190,9 +230,15 @@ fn check_range<n>(heap: BlockHeap<n>, block: Block<n>, offset: Int, length: Int)
 
 // These answer as a BlockHeap does.
 
-pub fn SharedHeap.available<n>(self, class: Class<n>) -> u32 { @heap.available(class) }
+pub fn SharedHeap.available<n>(edit self, class: Class<n>) -> u32 uses tasks {
+  @close_for_stopped_jobs()
+  @heap.available(class)
+}
 
-pub fn SharedHeap.reserved<n>(self, class: Class<n>) -> u32 { @heap.reserved(class) }
+pub fn SharedHeap.reserved<n>(edit self, class: Class<n>) -> u32 uses tasks {
+  @close_for_stopped_jobs()
+  @heap.reserved(class)
+}
 
 pub fn SharedHeap.class_for<n>(self, bytes: Size) -> Class<n>? { @heap.class_for(bytes) }
 
@@ -204,7 +250,7 @@ pub fn SharedHeap.block_at<n>(self, class: Class<n>, index: u32) -> Block<n>? {
 
 // How many more blocks of a class a ticket can draw, which is none unless it's open in this heap.
 spec fn SharedHeap.left<n>(self, ticket: SharedTicket, class: Class<n>) -> Int {
-  if @open.get(ticket.id) is some(promise) { promise.left(class) } else { 0 }
+  if @open.get(ticket.id) is some(found) { found.promise.left(class) } else { 0 }
 }
 
 // Whether a block is this heap's and in use, and a range is wholly inside it.
@@ -212,10 +258,10 @@ spec fn is_inside<n>(heap: BlockHeap<n>, block: Block<n>, offset: Int, length: I
   heap.has(block) and 0 <= offset <= offset + length <= heap.block_size(block.class)
 }
 
-spec fn owed<n>(open: Map<TicketId, Promise<n>>, class: Class<n>) -> Int {
-  claim result >= 0 and every _, promise in open { promise.left(class) <= result }
+spec fn owed<n>(open: Map<TicketId, OpenTicket<n>>, class: Class<n>) -> Int {
+  claim result >= 0 and every _, each in open { each.promise.left(class) <= result }
 
-  open.values().sum(promise => Int(promise.left(class)))
+  open.values().sum(each => Int(each.promise.left(class)))
 }
 
 // The prover only applies a fact about every class to the ones that a step names.
