@@ -172,6 +172,8 @@ pub fn SharedHeap.free<n>(edit self, block: Block<n>) fails Misuse {
 // Frees every block that's in use and returns how many there were, unless a ticket is open.
 pub fn SharedHeap.free_all<n>(edit self) -> Int fails TicketsOpen uses tasks {
   claim never panics except [worn_out]
+  claim succeeds == @open.is_empty()
+  claim if fails TicketsOpen { count } { count == @open.size }
 
   @close_for_stopped_jobs()
   @heap.free_all()

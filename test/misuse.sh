@@ -11,6 +11,9 @@ trap 'rm -f $program' EXIT
 check() {
   cat > $program <<END
 import promised
+import sharing
+
+locked port Memory = sharing.SharedHeap<1>
 
 const only = promised.Class<1>.at(0)
 
@@ -44,3 +47,9 @@ refused use-after-move 'heap.close(ticket)' "$close"
 refused unmet-trait 'var twin = copy heap' '_ = twin.allocate(only)' "$close"
 refused private-field 'ticket.promise.remaining[0] += 1' "$close"
 refused private-field 'var block = heap.draw(edit ticket, only)' 'block.index = 0' "$close"
+
+# A shared heap closes a ticket when its job ends, so one mustn't outlive its update.
+share='with Memory = sharing.SharedHeap.new([promised.SizeClass { block_size: 8, block_count: 2 }])'
+lend='_ = sharing.with_ticket(Memory, promised.Plan.block(only), lent'
+check "$close" "$share { $lend => Memory.close(lent)) }"
+refused move-borrowed "$close" "$share { $lend => lent) }"
