@@ -469,7 +469,6 @@ pub fn keep_during_update<n>(
   }
 
   for done, action in actions {
-    invariant backs_mine_too(heap, others, ticket)
     invariant if every earlier in actions[..done] { not targets(earlier, mine) } {
       heap.has(mine) and heap.bytes(mine) == (old heap).bytes(mine)
     }

@@ -145,7 +145,6 @@ pub fn SharedHeap.close<n>(edit self, ticket: SharedTicket) -> Report<n> fails M
   claim if fails { identical(self, old self) }
 
   OpenTicket { promise, .. } = @open.swap_remove(ticket.id) else fail :ticket_not_open
-  prove every class: Class<n> { holds(@heap, promise, class) }
   prove every index in 0..n { holds(@heap, promise, Class<n>.at(index)) }
 
   @heap.close(promise.into_ticket())
