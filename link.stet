@@ -2,13 +2,14 @@
 
 // Any 16 bytes are a link, though few of them lead to a block. A block in use has an odd
 // generation, so neither zeros nor the bytes that a new heap is filled with do.
-pub type Link { internal marked_class: u32, internal index: u32, internal generation: u64 }
+pub type Link { internal class_index: u32, internal index: u32, internal generation: u64 }
 
 Link is Equal
 
-// A link holds its class's index plus this. As a signed 32-bit number, the sum is below -1.6
-// billion for any class that a heap can have, so smaller numbers can't pass for a link.
-internal const class_mark: u32 = 0x9e37_0000
+// A link's class index is stored with these bits flipped. As a signed 32-bit number, it's then
+// below
+// -1.6 billion for any class that a heap can have, so smaller numbers can't pass for a link.
+const class_mark: u32 = 0x9e37_0000
 
 // How many bytes a stored link takes.
 pub const link_size = 16
@@ -17,7 +18,7 @@ pub const link_size = 16
 pub fn Link.nothing() -> Link {
   claim result == Link.load([0; link_size], 0)
 
-  Link { marked_class: 0, index: 0, generation: 0 }
+  Link { class_index: class_mark, index: 0, generation: 0 }
 }
 
 // Reads the link at an offset. It panics if there are too few bytes, and never for what they hold.
@@ -25,7 +26,7 @@ pub fn Link.load(bytes: [u8], offset: Size) -> Link {
   require offset + link_size <= bytes.size
 
   Link {
-    marked_class: bytes.load_le32(offset),
+    class_index: bytes.load_le32(offset) ^ class_mark,
     index: bytes.load_le32(offset + 4),
     generation: bytes.load_le64(offset + 8),
   }
@@ -38,7 +39,7 @@ pub fn Link.store(self, edit bytes: [u8], offset: Size) {
   claim Link.load(bytes, offset) == self
   claim every at, byte in bytes { offset <= at < offset + link_size or byte == (old bytes)[at] }
 
-  bytes.store_le32(offset, @marked_class)
+  bytes.store_le32(offset, @class_index ^ class_mark)
   bytes.store_le32(offset + 4, @index)
   bytes.store_le64(offset + 8, @generation)
 }

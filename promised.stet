@@ -528,7 +528,7 @@ pub fn BlockHeap.copy_bytes<n>(
 
 // Returns a link to this block, which only means anything to the block's own heap.
 pub fn Block.link<n>(self) -> Link {
-  Link { marked_class: link.class_mark + u32(@class.index), index: @index, generation: @generation }
+  Link { class_index: u32(@class.index), index: @index, generation: @generation }
 }
 
 // Returns the very block that a link was made from, or none if that has been freed since.
@@ -542,9 +542,8 @@ pub fn BlockHeap.follow<n>(self, target: Link) -> Block<n>? {
     if target == Link.load([byte; link_size], 0) { result is none }
   }
 
-  class_index = Int(target.marked_class) - link.class_mark
-  if not (0 <= class_index < n) { return none }
-  block = try @block_at(Class<n>.at(class_index), target.index)
+  if target.class_index >= n { return none }
+  block = try @block_at(Class<n>.at(target.class_index), target.index)
   if block.generation == target.generation { block } else { none }
 }
 
