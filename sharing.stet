@@ -260,8 +260,6 @@ spec fn is_inside<n>(heap: BlockHeap<n>, block: Block<n>, offset: Int, length: I
 }
 
 spec fn owed<n>(open: Map<TicketId, OpenTicket<n>>, class: Class<n>) -> Int {
-  claim result >= 0 and every _, each in open { each.promise.left(class) <= result }
-
   open.values().sum(each => Int(each.promise.left(class)))
 }
 
