@@ -20,7 +20,7 @@
 
 ## Other rules
 - Whoever makes a heap chooses its classes, and gives each a fixed number of blocks. Memory never moves from one class to another.
-- Where a rule here says that a misuse of a heap panics, a `SharedHeap` refuses it instead. A call that's wrong in several ways gets the reason for its first wrong argument.
+- Where a rule here says that a misuse of a heap panics, a `SharedHeap` refuses it instead. A call that's wrong in several ways gets the first reason, taking its ticket first, and then each block with its range.
 - A draw beyond the plan panics, as other misuse does. `try_draw` returns none instead. A ticket only counts blocks, so it doesn't notice draws that are out of order or come from two alternatives, as long as they fit the counts. It also accepts recycles that its plan didn't describe, and may then hold more than it reserved.
 - Any of the heap's blocks in use can be recycled, whoever drew or allocated it. It then counts as freed in every rule here, except that its place goes to the ticket. The next draw needn't have the same memory. Recycling a freed block or another heap's, or into another heap's ticket, panics before anything changes.
 - For each class, a report gives the blocks that were reserved, drawn, recycled, unused and released, and the peak level. Unused is reserved less peak, and released is what closing made available. Without recycling, both are what wasn't drawn. The totals in bytes are for reserved, drawn and unused.

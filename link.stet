@@ -7,8 +7,7 @@ pub type Link { internal class_index: u32, internal index: u32, internal generat
 Link is Equal
 
 // A link's class index is stored with these bits flipped. As a signed 32-bit number, it's then
-// below
-// -1.6 billion for any class that a heap can have, so smaller numbers can't pass for a link.
+// below -1.6 billion for any class that a heap can have, so ordinary numbers can't pass for a link.
 const class_mark: u32 = 0x9e37_0000
 
 // How many bytes a stored link takes.
