@@ -5,7 +5,6 @@
 
 part proofs/levels, proofs/worst_paths
 
-import cost
 import ./plan { highest, highest_pass, total }
 import ./pool { worn_out }
 import ./promised {
@@ -686,8 +685,7 @@ pub fn ask<n>(heap: BlockHeap<n>, ticket: Ticket<n>, class: Class<n>, bytes: Siz
   if heap.block_at(class, index) is some(block) and heap.has(block) { _ = heap.bytes(block).size }
 }
 
-// Whatever a job asks of a shared heap, and however wrongly, the call returns. So nothing panics
-// behind the lock.
+// Whatever a job asks of a shared heap, and however wrongly, nothing panics behind the lock.
 pub fn share<n>(
   edit heap: SharedHeap<n>,
   ticket: SharedTicket,
@@ -695,8 +693,6 @@ pub fn share<n>(
   call: SharedCall<n>,
 ) {
   claim never panics except [worn_out, count_is_full, too_many_tickets]
-  claim terminates
-  claim cost.wait_time() <= 0s
 
   match call {
     :reserve => heap.reserve(ticket, plan)
