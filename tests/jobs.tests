@@ -98,6 +98,21 @@ test "a range that isn't inside its block is refused" with Memory = shared_heap_
   expect buffer == [1, 2] and contents(block) == [7; 64]
 }
 
+test "a call that's wrong twice is refused for its ticket, and then for each block or range in turn"
+    with Memory = shared_heap_of(3) {
+  (in_use, freed) = (must_allocate(), must_allocate())
+  Memory.free(freed)
+  with_ticket(Memory, plan_nodes(1), closed => {
+    _ = Memory.close(closed)
+    expect Memory.recycle(closed, freed) fails :ticket_not_open
+  })
+
+  expect Memory.copy_bytes(in_use, 64, freed, 0, 1) fails :outside_block
+  expect Memory.copy_bytes(freed, 0, in_use, 64, 1) fails :block_not_in_use
+  expect Memory.write_bytes(freed, 64, [1]) fails :block_not_in_use
+  expect counts() == (2, 0)
+}
+
 test "bytes and links are written, copied and read back" with Memory = shared_heap_of(2, 1) {
   (a, b) = (must_allocate(), must_allocate())
   Memory.write_bytes(b, 0, [7; 64])
@@ -138,6 +153,22 @@ test "a refused plan opens no ticket, and its update isn't run" with Memory = sh
   expect Memory.free_all() == 0
 }
 
+fn draw_if_any_left(ticket: SharedTicket) -> Block<2>? {
+  Memory.draw(ticket, node) catch misuse {
+    expect misuse == :no_block_left
+    return none
+  }
+}
+
+test "four tasks share a ticket for three, and one is refused" with Memory = shared_heap_of(10) {
+  with_ticket(Memory, plan_nodes(3), ticket => {
+    drawn = tasks.map_index(4, _ => draw_if_any_left(ticket)).filter_map(block => block?.index)
+    expect drawn.size == 3 and Set.of(drawn).size == 3
+  })
+
+  expect counts() == (7, 0)
+}
+
 // Moves its mark through three blocks, with only two reserved.
 fn rebuild(mark: u8) {
   with_ticket(Memory, plan_nodes(2), ticket => {
@@ -170,4 +201,7 @@ test "updates on several cores finish, while others misuse the heap and empty it
   expect counts() == (4, 0)
 }
 
+expect "{Misuse.ticket_not_open}" == "the ticket was closed, or is another heap's"
 expect "{Misuse.no_block_left}" == "the ticket has no block left in that class"
+expect "{Misuse.block_not_in_use}" == "the block was freed, or is another heap's"
+expect "{Misuse.outside_block}" == "the range isn't inside its block"

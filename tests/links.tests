@@ -90,6 +90,13 @@ test "the link to nothing is all zeros, and leads nowhere in a new heap or a ful
   expect heap.follow(Link.nothing()) is none
 }
 
+test "a link is stored as its marked class, its index and its generation" {
+  var heap = four_block_heap()
+  _ = must_allocate(edit heap, wide)
+  second = must_allocate(edit heap, wide)
+  expect bytes_of(second.link()) == [1, 0, 55, 158, 1, 0, 0, 0, 3, 0, 0, 0, 0, 0, 0, 0]
+}
+
 test "each block has a link of its own" {
   var heap = four_block_heap()
   blocks = all_four(edit heap)

@@ -1,7 +1,7 @@
 // Jobs share a heap as README.md shows, and some of them are stopped with tickets open.
 
 import cores
-import promised { TicketsOpen }
+import promised { Plan, TicketsOpen }
 import sharing { SharedHeap, with_ticket }
 import sim
 import tasks
@@ -37,6 +37,41 @@ test "healthy tasks' tickets are closed when another task of their job panics"
 
   expect counts() == (10, 0)
   expect Memory.free_all() == 0
+}
+
+test "a job that's stopped inside mine loses its own ticket, and not the one that I lent it"
+    with Memory = shared_heap_of(10) {
+  sim.allow_panics(1)
+  with_ticket(Memory, plan_nodes(3), mine => {
+    expect tasks.isolated(() => {
+      _ = Memory.draw(mine, node)
+      with_ticket(Memory, plan_nodes(2), _ => get_stopped(:by_panic))
+    }) fails tasks.StopReport { .. }
+
+    expect counts() == (7, 2)
+    expect Memory.free_all() fails TicketsOpen { count: 1 }
+    for _ in 0..2 { _ = Memory.draw(mine, node) }
+    expect "{Memory.close(mine)}" == "drew 3 of 3 x 64 B, and left 0 of 192 bytes unused"
+  })
+
+  expect Memory.free_all() == 3
+}
+
+test "what a stopped job recycled and didn't draw becomes available"
+    with Memory = shared_heap_of(2) {
+  sim.allow_panics(1)
+  blocks = [try Memory.allocate(node), try Memory.allocate(node)]
+  links = blocks.map(block => block.link())
+  plan = Plan.sequence([Plan.recycle(2, node), Plan.block(node)])
+  expect tasks.isolated(() => with_ticket(Memory, plan, ticket => {
+    for block in blocks { Memory.recycle(ticket, block) }
+    _ = Memory.draw(ticket, node)
+    get_stopped(:by_panic)
+  })) fails tasks.StopReport { .. }
+
+  expect counts() == (1, 0)
+  for link in links { expect Memory.follow(link) is none }
+  expect Memory.free_all() == 1
 }
 
 type Few = u8 where it <= 2
