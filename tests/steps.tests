@@ -4,7 +4,11 @@
 import promised { Block, BlockHeap, Class, Link, Plan, SizeClass }
 import random
 import runtime
-import ./helpers { must_allocate, spelled }
+import sharing { SharedHeap, with_ticket }
+import tasks
+import ./helpers { must_allocate, node, plan_nodes, shared_heap_of, spelled }
+
+locked port Memory = SharedHeap<2>
 
 fn steps_so_far() -> Int {
   runtime.read(:test_steps) else panic("tests count their steps")
@@ -74,6 +78,31 @@ test "no draw, allocate, free or recycle takes more steps in a heap of many clas
 
 test "no draw, allocate, free or recycle takes more steps for a large block" {
   expect slowest_calls<1>(10, block_size: each(64, 4096, 1 << 20)) == slowest_calls<1>(1)
+}
+
+// Each task draws and recycles on a ticket of its own, and sleeps so that all are open meanwhile.
+// Every ticket is measured, since a search would be quick for the one that it starts at.
+fn shared_calls(ticket_count: Size) -> List<Steps> {
+  tasks.map_index(ticket_count, _ => with_ticket(Memory, plan_nodes(1), ticket => {
+    _ = tasks.sleep(1s)
+    start = steps_so_far()
+    block = Memory.draw(ticket, node)
+    drawn = steps_so_far()
+    Memory.recycle(ticket, block)
+    steps = Steps { draw: drawn - start, recycle: steps_so_far() - drawn }
+
+    expect Memory.reserved(node) == ticket_count
+    _ = tasks.sleep(1s)
+    steps
+  }))
+}
+
+test "with 1,000 tickets open, a shared draw or recycle takes at most twice the steps"
+    with Memory = shared_heap_of(1000) {
+  alone = shared_calls(1)[0]
+  for crowded in shared_calls(1000) {
+    expect crowded.draw <= 2 * alone.draw and crowded.recycle <= 2 * alone.recycle
+  }
 }
 
 fn steps_to_reserve_and_close(block_count: u32) -> Int {
