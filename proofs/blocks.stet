@@ -3,7 +3,7 @@
 part of proved
 
 // A block has all the bytes that its class was made with.
-pub fn size_of<n>(heap: BlockHeap<n>, block: Block<n>) -> Size {
+pub fn has_its_class_size<n>(heap: BlockHeap<n>, block: Block<n>) -> Size {
   require heap.has(block)
 
   claim never panics
@@ -13,7 +13,13 @@ pub fn size_of<n>(heap: BlockHeap<n>, block: Block<n>) -> Size {
 }
 
 // Writing to a block changes none of another block's bytes.
-pub fn overwrite<n>(edit heap: BlockHeap<n>, block: Block<n>, other: Block<n>, at: Size, byte: u8) {
+pub fn write_spares_other_blocks<n>(
+  edit heap: BlockHeap<n>,
+  block: Block<n>,
+  other: Block<n>,
+  at: Size,
+  byte: u8,
+) {
   require heap.has(block), heap.has(other), block != other
 
   claim heap.bytes(block)[at] == byte
@@ -22,23 +28,24 @@ pub fn overwrite<n>(edit heap: BlockHeap<n>, block: Block<n>, other: Block<n>, a
   heap.bytes(block)[at] = byte
 }
 
-// My block stays in use and keeps its bytes, whatever others do with theirs. So nobody else is
-// given it, since each call only gives out a block that wasn't in use.
-pub fn keep<n>(
+// Without a ticket, my block stays in use and keeps its bytes, unless a call names that very block
+// or empties the heap. So nobody else is given it, since each call only gives out a block that
+// wasn't in use.
+pub fn kept_unless_emptied<n>(
   edit heap: BlockHeap<n>,
   edit others: List<Ticket<n>>,
   mine: Block<n>,
   actions: [Action<n>],
 ) {
-  proved require backs(heap, others) and heap.has(mine)
+  proved require owes_only(heap, others) and heap.has(mine)
 
-  claim backs(heap, others)
-  claim if every action in actions { not touches(action, mine) } {
+  claim owes_only(heap, others)
+  claim if leave_alone(actions, mine) and not try_emptying(actions) {
     heap.has(mine) and heap.bytes(mine) == (old heap).bytes(mine)
   }
 
   for done, action in actions {
-    invariant if every earlier in actions[..done] { not touches(earlier, mine) } {
+    invariant if leave_alone(actions[..done], mine) and not try_emptying(actions[..done]) {
       heap.has(mine) and heap.bytes(mine) == (old heap).bytes(mine)
     }
 
@@ -48,22 +55,22 @@ pub fn keep<n>(
 
 // While my ticket is open, a block that I drew or mean to recycle stays in use and keeps its bytes,
 // unless a call names that very block. Emptying is no exception.
-pub fn keep_during_update<n>(
+pub fn kept_while_my_ticket_is_open<n>(
   edit heap: BlockHeap<n>,
   edit others: List<Ticket<n>>,
   ticket: Ticket<n>,
   mine: Block<n>,
   actions: [Action<n>],
 ) {
-  proved require backs_mine_too(heap, others, ticket) and heap.has(mine)
+  proved require owes_others_and_me(heap, others, ticket) and heap.has(mine)
 
-  claim backs_mine_too(heap, others, ticket)
-  claim if every action in actions { not targets(action, mine) } {
+  claim owes_others_and_me(heap, others, ticket)
+  claim if leave_alone(actions, mine) {
     heap.has(mine) and heap.bytes(mine) == (old heap).bytes(mine)
   }
 
   for done, action in actions {
-    invariant if every earlier in actions[..done] { not targets(earlier, mine) } {
+    invariant if leave_alone(actions[..done], mine) {
       heap.has(mine) and heap.bytes(mine) == (old heap).bytes(mine)
     }
 
@@ -80,29 +87,29 @@ pub fn free_for_good<n>(
   into: Size?,
   actions: [Action<n>],
 ) {
-  proved require backs(heap, others)
+  proved require owes_only(heap, others)
 
-  claim backs(heap, others) and not heap.has(block)
+  claim owes_only(heap, others) and not heap.has(block)
   claim heap.follow(block.link()) is none
 
   if into is some(at) { heap.recycle(edit others[at], block) } else { heap.free(block) }
   for action in actions {
-    invariant backs(heap, others) and heap.has_freed(block)
+    invariant owes_only(heap, others) and heap.has_freed(block)
 
     act(edit heap, edit others, action)
   }
 }
 
 // No block is ever lost. Once all tickets are closed, every block that isn't in use is available.
-pub fn close_all<n>(edit heap: BlockHeap<n>, take tickets: List<Ticket<n>>) {
-  proved require backs(heap, tickets)
+pub fn no_block_is_lost<n>(edit heap: BlockHeap<n>, take tickets: List<Ticket<n>>) {
+  proved require owes_only(heap, tickets)
 
   claim every class: Class<n> {
     heap.available(class) == (old heap).block_count(class) - (old heap).in_use(class)
   }
 
   while tickets.pop() is some(ticket) {
-    invariant backs(heap, tickets)
+    invariant owes_only(heap, tickets)
 
     heap.close(take ticket)
   }

@@ -140,7 +140,7 @@ pub fn to_plan<n>(description: Description<n>) -> Plan<n> {
 
 // Without recycling, a plan ends where it's highest. Then a sequence needs the sum and a repeat its
 // bound times its body, and the same is true of anything that's built from those.
-pub fn only_draw<n>(
+pub fn needs_add_up_without_recycling<n>(
   class: Class<n>,
   plans: [Plan<n>],
   at_most: Size,

@@ -19,34 +19,42 @@ pub type Story<n> {
   claim allows(@description, @path)
   claim keeps_to(@turns, @path)
 
-fn update_with_block<n>(
+// `kept_while_my_ticket_is_open` needs a block and an open ticket, and either may be refused. This
+// is apart from `from_the_start` so that it can return early, without the others' tickets to close.
+fn call_with_my_ticket_open<n>(
   edit heap: BlockHeap<n>,
   edit others: List<Ticket<n>>,
   plan: Plan<n>,
   actions: [Action<n>],
 ) {
-  proved require backs(heap, others)
+  proved require owes_only(heap, others)
 
-  claim backs(heap, others)
+  claim owes_only(heap, others)
 
   block = heap.allocate(Class<n>.at(0)) else return
   ticket = heap.reserve(plan) catch _ { return }
-  keep_during_update(edit heap, edit others, ticket, block, actions)
+  kept_while_my_ticket_is_open(edit heap, edit others, ticket, block, actions)
   heap.close(take ticket)
 }
 
-// Shows that a real heap and a real plan meet what the functions above require.
+// Shows that a real heap and a real plan meet what the other parts require.
 fn from_the_start<n>(story: Story<n>) {
   plan = to_plan(story.description)
   var heap = BlockHeap.new(story.classes), others = List<Ticket<n>>()
   for action in story.earlier { act(edit heap, edit others, action) }
 
-  report =
-    follow(edit heap, edit others, plan, proof_only(story.description), story.path, story.turns)
+  report = every_draw_gets_a_block(
+    edit heap,
+    edit others,
+    plan,
+    proof_only(story.description),
+    story.path,
+    story.turns,
+  )
   _ = report?.unused_bytes()
-  update_with_block(edit heap, edit others, plan, story.later)
+  call_with_my_ticket_open(edit heap, edit others, plan, story.later)
   if heap.allocate(Class<n>.at(0)) is some(block) {
-    keep(edit heap, edit others, block, story.later)
+    kept_unless_emptied(edit heap, edit others, block, story.later)
     free_for_good(edit heap, edit others, block, story.recycled_into, story.later)
   }
 
@@ -58,31 +66,33 @@ fn from_the_start<n>(story: Story<n>) {
     empty_for_good(edit heap, edit others, block, story.later) catch _ {}
   }
 
-  start_again(edit heap, others) catch _ {}
-  if not others.is_empty() { use_unchecked(edit heap, edit others, story.last_use) }
-  close_all(edit heap, take others)
+  empties_unless_a_ticket_is_open(edit heap, others) catch _ {}
+  if not others.is_empty() { misuse_never_returns(edit heap, edit others, story.last_use) }
+  no_block_is_lost(edit heap, take others)
 }
 
 // Calls each generic function that has claims, since only those that are called are proved.
 fn call_everything<n>(story: Story<n>, shared_ticket: SharedTicket) {
   from_the_start(story)
 
-  var heap = make(story.classes)
+  var heap = new_never_panics(story.classes)
   one_heap_only(heap, BlockHeap.new(story.classes))
   class = heap.class_for(1) else return
   plan = Plan.block(class)
   var shared_heap = SharedHeap.new(story.classes)
-  share(edit shared_heap, shared_ticket, plan, story.shared_call)
-  describe(class, [plan], 1, plan)
-  _ = only_draw(class, [plan, Plan<n>.nothing()], 1, plan)
+  shared_calls_never_panic(edit shared_heap, shared_ticket, plan, story.shared_call)
+  plans_never_panic(class, [plan], 1, plan)
+  _ = needs_add_up_without_recycling(class, [plan, Plan<n>.nothing()], 1, plan)
   ticket = heap.reserve(plan)
-  ask(heap, ticket, class, 1, 1)
+  questions_never_panic(heap, ticket, class, 1, 1)
   heap.close(take ticket)
   block = heap.allocate(class) else return
   other = heap.block_at(class, 1) else return
-  _ = follow_numbers(heap, heap.bytes(block), 0)
-  overwrite(edit heap, block, other, size_of(heap, block) - 1, 0)
-  if heap.has(block) and size_of(heap, block) >= link_size { use_links(edit heap, block, 0, other) }
+  _ = numbers_lead_nowhere(heap, heap.bytes(block), 0)
+  write_spares_other_blocks(edit heap, block, other, has_its_class_size(heap, block) - 1, 0)
+  if heap.has(block) and has_its_class_size(heap, block) >= link_size {
+    links_never_panic(edit heap, block, 0, other)
+  }
 }
 
 pub fn at_each_size(one: Story<1>, few: Story<3>, many: Story<100>, ticket: SharedTicket) {

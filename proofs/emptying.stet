@@ -4,12 +4,12 @@ part of proved
 
 // Emptying is refused just if a ticket is open, and then says how many are and changes nothing.
 // Otherwise the counts are those of a new heap.
-pub fn start_again<n>(edit heap: BlockHeap<n>, tickets: [Ticket<n>]) {
-  proved require backs(heap, tickets)
+pub fn empties_unless_a_ticket_is_open<n>(edit heap: BlockHeap<n>, tickets: [Ticket<n>]) {
+  proved require owes_only(heap, tickets)
 
   claim never panics except [worn_out]
   claim terminates
-  claim backs(heap, tickets)
+  claim owes_only(heap, tickets)
   claim succeeds == tickets.is_empty()
   claim if fails TicketsOpen { count } { count == tickets.size and identical(heap, old heap) }
   claim if succeeds {
@@ -28,14 +28,14 @@ pub fn empty_for_good<n>(
   block: Block<n>,
   actions: [Action<n>],
 ) {
-  proved require backs(heap, others) and heap.has(block)
+  proved require owes_only(heap, others) and heap.has(block)
 
-  claim backs(heap, others)
+  claim owes_only(heap, others)
   claim if succeeds { not heap.has(block) and heap.follow(block.link()) is none }
 
   heap.free_all()
   for action in actions {
-    invariant backs(heap, others) and heap.has_freed(block)
+    invariant owes_only(heap, others) and heap.has_freed(block)
 
     act(edit heap, edit others, action)
   }

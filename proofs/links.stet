@@ -12,20 +12,25 @@ pub fn store_and_follow<n>(
   target: Block<n>,
   actions: [Action<n>],
 ) -> Block<n>? {
-  proved require backs(heap, others) and heap.has(mine) and heap.has(target)
+  proved require owes_only(heap, others) and heap.has(mine) and heap.has(target)
 
-  claim backs(heap, others)
-  claim if every action in actions { not touches(action, mine) } {
+  claim owes_only(heap, others)
+  claim if leave_alone(actions, mine) and not try_emptying(actions) {
     if heap.has(target) { result == target } else { result is none }
   }
 
   target.link().store(edit heap.bytes(mine), offset)
-  keep(edit heap, edit others, mine, actions)
+  kept_unless_emptied(edit heap, edit others, mine, actions)
   heap.follow(Link.load(heap.bytes(mine), offset))
 }
 
 // Wherever a link fits, any bytes can be read and followed, and any block's link can be stored.
-pub fn use_links<n>(edit heap: BlockHeap<n>, holder: Block<n>, offset: Size, target: Block<n>) {
+pub fn links_never_panic<n>(
+  edit heap: BlockHeap<n>,
+  holder: Block<n>,
+  offset: Size,
+  target: Block<n>,
+) {
   proved require heap.has(holder) and offset + link_size <= heap.block_size(holder.class)
 
   claim never panics
@@ -44,7 +49,7 @@ spec fn number_at(bytes: [u8], at: Int) -> Int {
 }
 
 // Four numbers that are each within a billion of 0 never pass for a link, whatever the heap holds.
-pub fn follow_numbers<n>(heap: BlockHeap<n>, bytes: [u8], offset: Size) -> Block<n>? {
+pub fn numbers_lead_nowhere<n>(heap: BlockHeap<n>, bytes: [u8], offset: Size) -> Block<n>? {
   require offset + link_size <= bytes.size
 
   claim result is none or any word in 0..4 {

@@ -31,15 +31,19 @@ fn is_allowed<n>(heap: BlockHeap<n>, copying: Copying<n>) -> Bool {
     and to_offset + length <= heap.bytes(to).size
 }
 
-// Whether an action is one that only this block's owner may take.
-pub spec fn targets<n>(action: Action<n>, block: Block<n>) -> Bool {
+// Whether an action names this block, and frees it, recycles it or writes to it. Only its owner
+// should do those.
+pub spec fn frees_or_writes<n>(action: Action<n>, block: Block<n>) -> Bool {
   (action is :free(target) | :recycle(_, target) | :overwrite(target, _) and target == block)
     or (action is :copy_bytes(copying) and copying.to == block)
 }
 
-// Whether it's one of those, or empties the whole heap.
-pub spec fn touches<n>(action: Action<n>, block: Block<n>) -> Bool {
-  targets(action, block) or action is :free_all
+pub spec fn leave_alone<n>(actions: [Action<n>], block: Block<n>) -> Bool {
+  every action in actions { not frees_or_writes(action, block) }
+}
+
+pub spec fn try_emptying<n>(actions: [Action<n>]) -> Bool {
+  any action in actions { action is :free_all }
 }
 
 pub spec fn owed<n>(tickets: [Ticket<n>], class: Class<n>) -> Int {
@@ -49,14 +53,18 @@ pub spec fn owed<n>(tickets: [Ticket<n>], class: Class<n>) -> Int {
 }
 
 // Whether these are the heap's open tickets, and it holds blocks for them.
-pub spec fn backs<n>(heap: BlockHeap<n>, tickets: [Ticket<n>]) -> Bool {
+pub spec fn owes_only<n>(heap: BlockHeap<n>, tickets: [Ticket<n>]) -> Bool {
   heap.open_tickets == tickets.size
     and (every ticket in tickets { heap.issued(ticket) })
     and every class: Class<n> { heap.reserved(class) == owed(tickets, class) }
 }
 
 // The same, where one more ticket is mine, and nobody else can use it or close it.
-pub spec fn backs_mine_too<n>(heap: BlockHeap<n>, others: [Ticket<n>], mine: Ticket<n>) -> Bool {
+pub spec fn owes_others_and_me<n>(
+  heap: BlockHeap<n>,
+  others: [Ticket<n>],
+  mine: Ticket<n>,
+) -> Bool {
   heap.open_tickets == others.size + 1
     and heap.issued(mine)
     and (every ticket in others { heap.issued(ticket) })
@@ -92,7 +100,7 @@ fn act<n>(edit heap: BlockHeap<n>, edit tickets: List<Ticket<n>>, action: Action
 
   claim every block: Block<n> {
     if (old heap).has(block)
-        and not targets(action, block)
+        and not frees_or_writes(action, block)
         and (action is not :free_all or (old heap).open_tickets > 0) {
       heap.has(block) and heap.bytes(block) == (old heap).bytes(block)
     }

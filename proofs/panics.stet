@@ -21,10 +21,14 @@ pub type Use<n> =
   | close
 
 // A misuse never gets through. Nothing is checked here, and a claim is about the calls that return.
-pub fn use_unchecked<n>(edit heap: BlockHeap<n>, edit tickets: List<Ticket<n>>, use: Use<n>) {
+pub fn misuse_never_returns<n>(
+  edit heap: BlockHeap<n>,
+  edit tickets: List<Ticket<n>>,
+  use: Use<n>,
+) {
   require not tickets.is_empty()
 
-  claim if backs(old heap, old tickets) { backs(heap, tickets) }
+  claim if owes_only(old heap, old tickets) { owes_only(heap, tickets) }
   claim match use {
     :bytes(block) | :free(block) => (old heap).has(block)
     :copy_bytes(copying) => is_allowed(old heap, copying)
@@ -46,7 +50,7 @@ pub fn use_unchecked<n>(edit heap: BlockHeap<n>, edit tickets: List<Ticket<n>>, 
 }
 
 // A heap can be made from any classes whose memory a List can hold.
-pub fn make<n>(classes: [SizeClass; n]) -> BlockHeap<n> {
+pub fn new_never_panics<n>(classes: [SizeClass; n]) -> BlockHeap<n> {
   require n > 0,
     classes.all(class => Size.of(i128(class.block_size) * class.block_count) is not none)
 
@@ -57,7 +61,7 @@ pub fn make<n>(classes: [SizeClass; n]) -> BlockHeap<n> {
 
 // A claim about a call's result says nothing if the call never returns. Whatever they're given, the
 // calls that describe an update return a plan or fail, and need no memory.
-pub fn describe<n>(class: Class<n>, plans: [Plan<n>], at_most: Size, body: Plan<n>) {
+pub fn plans_never_panic<n>(class: Class<n>, plans: [Plan<n>], at_most: Size, body: Plan<n>) {
   claim never panics
   claim never allocates
   claim terminates
@@ -71,7 +75,13 @@ pub fn describe<n>(class: Class<n>, plans: [Plan<n>], at_most: Size, body: Plan<
 }
 
 // The same goes for the questions that an update may ask when it's halfway through.
-pub fn ask<n>(heap: BlockHeap<n>, ticket: Ticket<n>, class: Class<n>, bytes: Size, index: u32) {
+pub fn questions_never_panic<n>(
+  heap: BlockHeap<n>,
+  ticket: Ticket<n>,
+  class: Class<n>,
+  bytes: Size,
+  index: u32,
+) {
   claim never panics
   claim never allocates
   claim terminates

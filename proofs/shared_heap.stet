@@ -3,7 +3,7 @@
 part of proved
 
 // Whatever a job asks of a shared heap, and however wrongly, nothing panics behind the lock.
-pub fn share<n>(
+pub fn shared_calls_never_panic<n>(
   edit heap: SharedHeap<n>,
   ticket: SharedTicket,
   plan: Plan<n>,

@@ -29,12 +29,13 @@ pub spec fn keeps_to<n>(turns: [Turn<n>], path: Path<n>) -> Bool {
   every class: Class<n> { my_changes(turns, class).is_prefix_of(changes(path, class)) }
 }
 
-// It's up to me that a block which I recycle is in use. `keep` says how long it will be.
+// It's up to me that a block which I recycle is in use. `kept_while_my_ticket_is_open` shows that
+// it will be, unless a call names that very block.
 fn not_in_use() -> never { panic("the block was freed, or is another heap's") }
 
 // The promise. If a description is accepted, every draw along a path that it allows gets a block,
 // whatever other callers do or recycle in between. The heap ends up owing just what they're owed.
-pub fn follow<n>(
+pub fn every_draw_gets_a_block<n>(
   edit heap: BlockHeap<n>,
   edit others: List<Ticket<n>>,
   plan: Plan<n>,
@@ -42,13 +43,13 @@ pub fn follow<n>(
   path: ProofOnly<Path<n>>,
   turns: [Turn<n>],
 ) -> Report<n>? {
-  proved require backs(heap, others)
+  proved require owes_only(heap, others)
   proved require covers(plan, description) and allows(description, path)
   proved require keeps_to(turns, path)
 
   claim never panics except [worn_out, count_is_full, too_many_tickets, not_in_use]
   claim terminates
-  claim backs(heap, others)
+  claim owes_only(heap, others)
 
   // It's only refused if a class is short. Otherwise the report counts each of my calls.
   claim (result is none)
@@ -65,7 +66,7 @@ pub fn follow<n>(
 
   var ticket = heap.reserve(plan) catch _ { return none }
   for done, turn in turns {
-    invariant backs_mine_too(heap, others, ticket)
+    invariant owes_others_and_me(heap, others, ticket)
     invariant every class: Class<n> {
       ticket.promised(class) == plan.need(class)
         and ticket.recycled(class) == my_recycles(turns[..done], class)
