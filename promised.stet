@@ -3,6 +3,8 @@
 
 pub module
 
+part ticket
+
 import tasks
 import ./class
 import ./link
@@ -24,7 +26,7 @@ pub data SizeClass { block_size: Size, block_count: u32 }
 
 // A heap with n size classes. It can't be copied, since its blocks would then belong to two heaps.
 pub unique type BlockHeap<n> {
-  id: HeapId,
+  internal readonly id: HeapId,
   pools: [Pool; n],
 
   // This counts the tickets that have nothing left, and those that a stopped task lost.
@@ -46,31 +48,6 @@ pub type Block<n> {
 }
 
 Block is Equal
-
-// The right to draw the blocks that were set aside for a plan. It can't be copied or dropped, so a
-// program that would spend it twice or forget to close it doesn't compile.
-pub unique type Ticket<n> { promise: Promise<n> } must finish
-
-// All that a ticket holds. A shared heap keeps these and not tickets, since it couldn't otherwise
-// be dropped at the end of its `with`.
-internal type Promise<n> {
-  heap: HeapId,
-  reserved: [u32; n],
-  remaining: [u32; n],
-
-  // How many blocks it has had in all, reserved or recycled. Those that don't remain were drawn.
-  received: [Int; n],
-
-  // The fewest that remained at first or just before any recycle. Only a recycle adds to what
-  // remains, so a draw needn't keep track of the peak.
-  fewest: [u32; n],
-}
-  claim every index in 0..n {
-    @fewest[index] <= @reserved[index] <= @received[index] and @remaining[index] <= @received[index]
-  }
-  claim every index in 0..n {
-    @received[index] > @reserved[index] or @fewest[index] == @reserved[index]
-  }
 
 // Why a reservation was refused. If several classes were short, this is the first of them.
 pub data Shortage { class_index: Size, needed: u32, available: u32 }
@@ -162,14 +139,14 @@ pub fn BlockHeap.reserve<n>(edit self, plan: Plan<n>) -> Ticket<n> fails Shortag
       and every index in 0..class_index { plan.needs[index] <= @pools[index].available() }
   }
 
+  claim if succeeds { @issued(result) }
   claim if succeeds {
-    @issued(result)
-      and result.promise.reserved == plan.needs
-      and result.promise.remaining == plan.needs
-  }
-
-  claim if succeeds {
-    every class: Class<n> { result.recycled(class) == 0 and result.peak(class) == 0 }
+    every class: Class<n> {
+      result.promised(class) == plan.need(class)
+        and result.left(class) == plan.need(class)
+        and result.recycled(class) == 0
+        and result.peak(class) == 0
+    }
   }
 
   claim if succeeds {
@@ -182,67 +159,14 @@ pub fn BlockHeap.reserve<n>(edit self, plan: Plan<n>) -> Ticket<n> fails Shortag
   claim never panics except [too_many_tickets]
   claim never allocates
 
-  for index, needed in plan.needs {
-    available = @pools[index].available()
-    if needed > available { fail Shortage { class_index: index, needed, available } }
-  }
-
-  @open_tickets = @open_tickets.checked_add(1) else too_many_tickets()
-  var received = [0; n]
-  for index, needed in plan.needs {
-    @pools[index].reserve(needed)
-    received[index] = needed
-  }
-
-  Ticket {
-    promise: Promise {
-      heap: @id,
-      reserved: plan.needs,
-      remaining: plan.needs,
-      received,
-      fewest: plan.needs,
-    },
-  }
+  Ticket { promise: Promise.reserve(edit self, plan) }
 }
-
-// This has a name so that claims can allow this one panic.
-internal fn too_many_tickets() -> never { panic("one heap has 2^63 tickets open") }
 
 // Whether these are one heap, perhaps at two different times.
 pub spec fn BlockHeap.is_same_heap<n>(self, other: BlockHeap<n>) -> Bool { @id == other.id }
 
 // Whether a ticket came from this heap. No other heap accepts it.
-pub fn BlockHeap.issued<n>(self, ticket: Ticket<n>) -> Bool { @made(ticket.promise) }
-
-internal fn BlockHeap.made<n>(self, promise: Promise<n>) -> Bool { promise.heap == @id }
-
-internal fn Ticket.into_promise<n>(take self) -> Promise<n> {
-  Ticket { promise } = take self
-  promise
-}
-
-internal fn Promise.into_ticket<n>(take self) -> Ticket<n> { Ticket { promise: self } }
-
-// How many more blocks of a class the ticket can draw.
-pub fn Ticket.left<n>(self, class: Class<n>) -> u32 { @promise.left(class) }
-
-internal fn Promise.left<n>(self, class: Class<n>) -> u32 { @remaining[class.index] }
-
-// How many blocks of a class the ticket could draw at first.
-pub spec fn Ticket.promised<n>(self, class: Class<n>) -> u32 { @promise.reserved[class.index] }
-
-// How many blocks of a class have been recycled into the ticket.
-pub spec fn Ticket.recycled<n>(self, class: Class<n>) -> Int {
-  @promise.received[class.index] - @promised(class)
-}
-
-// How far the ticket's draws are ahead of its recycles.
-pub spec fn Ticket.level<n>(self, class: Class<n>) -> Int { @promised(class) - @left(class) }
-
-// The highest that its level has been.
-pub spec fn Ticket.peak<n>(self, class: Class<n>) -> Int {
-  max(@promised(class) - @promise.fewest[class.index], @level(class))
-}
+pub fn BlockHeap.issued<n>(self, ticket: Ticket<n>) -> Bool { ticket.promise.heap == @id }
 
 // Returns one of a ticket's blocks, in constant time. Its bytes aren't cleared. It panics if the
 // ticket has none left in that class, which means that the caller didn't follow its plan.
@@ -252,30 +176,10 @@ pub inline fn BlockHeap.draw<n>(edit self, edit ticket: Ticket<n>, class: Class<
   require @issued(ticket), ticket.left(class) > 0
 
   claim never allocates
-  claim @issued(ticket) and ticket.promise.reserved == (old ticket).promise.reserved
-  claim ticket.promise.received == (old ticket).promise.received
-    and ticket.promise.fewest == (old ticket).promise.fewest
-  claim result.class == class and @has(result) and not (old self).has(result)
-  claim @differs_only_in(old self, result)
-  claim every other: Class<n> {
-    ticket.left(other) == (old ticket).left(other) - Int(other == class)
-      and @reserved(other) == (old self).reserved(other) - Int(other == class)
-      and @available(other) == (old self).available(other)
-  }
+  claim @issued(ticket) and ticket.has_drawn_one(old ticket, class)
+  claim result.class == class and @has_handed_over(old self, result)
 
-  @draw_on(edit ticket.promise, class)
-}
-
-internal inline fn BlockHeap.draw_on<n>(
-  edit self,
-  edit promise: Promise<n>,
-  class: Class<n>,
-) -> Block<n> {
-  proved require @made(promise) and promise.left(class) > 0
-
-  promise.remaining[class.index] -= 1
-  (index, generation) = @pools[class.index].draw()
-  Block { class, index, generation, heap: @id }
+  ticket.promise.draw(edit self, class)
 }
 
 // Like draw, but returns none if the ticket has no block left in that class.
@@ -289,21 +193,11 @@ pub inline fn BlockHeap.try_draw<n>(
   claim never allocates
   claim (result is none) == ((old ticket).left(class) == 0)
   claim if result is none { identical(self, old self) and identical(ticket, old ticket) }
-  claim @issued(ticket) and ticket.promise.reserved == (old ticket).promise.reserved
-  claim ticket.promise.received == (old ticket).promise.received
-    and ticket.promise.fewest == (old ticket).promise.fewest
+  claim @issued(ticket)
   claim if result is some(block) {
-    block.class == class
-      and @has(block)
-      and not (old self).has(block)
-      and @differs_only_in(old self, block)
-  }
-
-  claim every other: Class<n> {
-    taken = Int(result is not none and other == class)
-    ticket.left(other) == (old ticket).left(other) - taken
-      and @reserved(other) == (old self).reserved(other) - taken
-      and @available(other) == (old self).available(other)
+    ticket.has_drawn_one(old ticket, class)
+      and block.class == class
+      and @has_handed_over(old self, block)
   }
 
   if ticket.left(class) > 0 { @draw(edit ticket, class) } else { none }
@@ -315,34 +209,20 @@ pub inline fn BlockHeap.recycle<n>(edit self, edit ticket: Ticket<n>, block: Blo
   require @issued(ticket), @has(block)
 
   claim never allocates
-  claim @issued(ticket) and ticket.promise.reserved == (old ticket).promise.reserved
+  claim @issued(ticket)
   claim @has_freed(block) and not @has(block) and @differs_only_in(old self, block)
   claim every class: Class<n> {
     added = Int(class == block.class)
     ticket.left(class) == (old ticket).left(class) + added
+      and ticket.promised(class) == (old ticket).promised(class)
       and ticket.recycled(class) == (old ticket).recycled(class) + added
       and ticket.peak(class) == (old ticket).peak(class)
       and @reserved(class) == (old self).reserved(class) + added
       and @available(class) == (old self).available(class)
   }
 
-  @recycle_into(edit ticket.promise, block)
+  ticket.promise.recycle(edit self, block)
 }
-
-internal inline fn BlockHeap.recycle_into<n>(edit self, edit promise: Promise<n>, block: Block<n>) {
-  proved require @made(promise) and @has(block)
-
-  index = block.class.index
-  received = promise.received[index].checked_add(1) else count_is_full()
-  @pools[index].free(block.index)
-  @pools[index].reserve(1)
-  promise.received[index] = received
-  promise.fewest[index] = min(promise.fewest[index], promise.remaining[index])
-  promise.remaining[index] += 1
-}
-
-// This has a name so that claims can allow this one panic.
-internal fn count_is_full() -> never { panic("one ticket has had 2^63 blocks of a class") }
 
 // Gives back all that a ticket has left, including recycled blocks, and reports what it did. The
 // blocks that it drew stay in use until they're freed or recycled.
@@ -351,8 +231,8 @@ pub inline fn BlockHeap.close<n>(edit self, take ticket: Ticket<n>) -> ignorable
 
   claim never allocates
   claim @open_tickets == old @open_tickets - 1
-  claim every index in 0..n {
-    @pools[index].is_rebooked((old @pools)[index], -Int((old ticket).promise.remaining[index]))
+  claim every class: Class<n> {
+    @pools[class.index].is_rebooked((old @pools)[class.index], -Int((old ticket).left(class)))
   }
 
   claim every class: Class<n> {
@@ -371,23 +251,8 @@ pub inline fn BlockHeap.close<n>(edit self, take ticket: Ticket<n>) -> ignorable
       and (usage.recycled > 0 or usage.unused() == (old ticket).left(class))
   }
 
-  Promise { reserved, remaining, received, fewest, .. } = ticket.into_promise()
-  @open_tickets -= 1
-  var classes =
-    [Usage { block_size: 0, reserved: 0, drawn: 0, recycled: 0, peak: 0, released: 0 }; n]
-  for index, left in remaining {
-    @pools[index].unreserve(left)
-    classes[index] = Usage {
-      block_size: @pools[index].block_size,
-      reserved: reserved[index],
-      drawn: received[index] - left,
-      recycled: received[index] - reserved[index],
-      peak: reserved[index] - min(fewest[index], left),
-      released: left,
-    }
-  }
-
-  Report { classes }
+  Ticket { promise } = take ticket
+  promise.close(edit self)
 }
 
 // Returns a block without a ticket, or none if the class has none available. It never takes a
@@ -564,6 +429,18 @@ pub spec fn BlockHeap.differs_only_in<n>(self, before: BlockHeap<n>, block: Bloc
       or (@has(other) == before.has(other)
         and (not @has(other) or @bytes(other) == before.bytes(other)))
   }
+}
+
+// Whether one of the reserved blocks has been given out as this block, and no other block or count
+// has changed.
+pub spec fn BlockHeap.has_handed_over<n>(self, before: BlockHeap<n>, block: Block<n>) -> Bool {
+  @has(block)
+    and not before.has(block)
+    and @differs_only_in(before, block)
+    and every class: Class<n> {
+      @reserved(class) == before.reserved(class) - Int(class == block.class)
+        and @available(class) == before.available(class)
+    }
 }
 
 // Whether this is the same heap with the same classes, and each block that had been freed still is.

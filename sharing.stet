@@ -22,7 +22,8 @@ pub port type SharedHeap<n> {
   stops_seen: Int = 0,
 }
   // No block is lost: the heap holds blocks for just the tickets that can still be closed.
-  claim @heap.open_tickets == @open.size and every _, each in @open { @heap.made(each.promise) }
+  claim @heap.open_tickets == @open.size
+  claim every _, each in @open { each.promise.heap == @heap.id }
   claim every class: Class<n> { @heap.reserved(class) == owed(@open, class) }
 
 // The job is the unit of work, such as a `tasks.isolated` call, whose task reserved the ticket.
@@ -86,7 +87,7 @@ internal fn SharedHeap.reserve<n>(edit self, ticket: SharedTicket, plan: Plan<n>
 
   // The id is new, so this does nothing. But it lets the proof see that no ticket is overwritten.
   @release(ticket)
-  promise = @heap.reserve(plan).into_promise()
+  promise = Promise.reserve(edit @heap, plan)
   @open[ticket.id] = OpenTicket { promise, job: tasks.current_unit() }
 }
 
@@ -120,9 +121,9 @@ pub fn SharedHeap.draw<n>(edit self, ticket: SharedTicket, class: Class<n>) -> B
   claim if fails { identical(self, old self) }
 
   edit found = @open.get(ticket.id) else fail :ticket_not_open
-  if found.promise.left(class) == 0 { fail :no_block_left }
+  if found.promise.remaining[class.index] == 0 { fail :no_block_left }
   prove holds(@heap, found.promise, class)
-  @heap.draw_on(edit found.promise, class)
+  found.promise.draw(edit @heap, class)
 }
 
 // Frees any block that's in use, and gives the ticket one more of its class to draw.
@@ -134,7 +135,7 @@ pub fn SharedHeap.recycle<n>(edit self, ticket: SharedTicket, block: Block<n>) f
 
   edit found = @open.get(ticket.id) else fail :ticket_not_open
   if not @heap.has(block) { fail :block_not_in_use }
-  @heap.recycle_into(edit found.promise, block)
+  found.promise.recycle(edit @heap, block)
 }
 
 // Gives back all that a ticket has left, and reports what it did.
@@ -147,7 +148,7 @@ pub fn SharedHeap.close<n>(edit self, ticket: SharedTicket) -> Report<n> fails M
   OpenTicket { promise, .. } = @open.swap_remove(ticket.id) else fail :ticket_not_open
   prove every index in 0..n { holds(@heap, promise, Class<n>.at(index)) }
 
-  @heap.close(promise.into_ticket())
+  promise.close(edit @heap)
 }
 
 // Returns a block without a ticket, or none if the class has none available.
@@ -251,7 +252,7 @@ pub fn SharedHeap.block_at<n>(self, class: Class<n>, index: u32) -> Block<n>? {
 
 // How many more blocks of a class a ticket can draw, which is none unless it's open in this heap.
 spec fn SharedHeap.left<n>(self, ticket: SharedTicket, class: Class<n>) -> Int {
-  if @open.get(ticket.id) is some(found) { found.promise.left(class) } else { 0 }
+  if @open.get(ticket.id) is some(found) { found.promise.remaining[class.index] } else { 0 }
 }
 
 // Whether a block is this heap's and in use, and a range is wholly inside it.
@@ -260,10 +261,10 @@ spec fn is_inside<n>(heap: BlockHeap<n>, block: Block<n>, offset: Int, length: I
 }
 
 spec fn owed<n>(open: Map<TicketId, OpenTicket<n>>, class: Class<n>) -> Int {
-  open.values().sum(each => Int(each.promise.left(class)))
+  open.values().sum(each => Int(each.promise.remaining[class.index]))
 }
 
 // The prover only applies a fact about every class to the ones that a step names.
 spec fn holds<n>(heap: BlockHeap<n>, promise: Promise<n>, class: Class<n>) -> Bool {
-  promise.left(class) <= heap.reserved(class)
+  promise.remaining[class.index] <= heap.reserved(class)
 }
