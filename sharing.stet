@@ -69,14 +69,18 @@ pub fn with_ticket<n, R: Owned, E>(
     memory.reserve(ticket, plan)
     update(ticket)
   } catch failure {
-    memory.release(ticket)
-    wake.cancel()
+    end_update(memory, ticket, wake)
     fail failure
   }
 
+  end_update(memory, ticket, wake)
+  result
+}
+
+// Ends an update that has returned or failed. If it's stopped, close_for_stopped_jobs does instead.
+fn end_update<n>(memory: port SharedHeap<n>, ticket: SharedTicket, wake: tasks.EndWake) {
   memory.release(ticket)
   wake.cancel()
-  result
 }
 
 internal fn SharedHeap.reserve<n>(edit self, ticket: SharedTicket, plan: Plan<n>) fails Shortage
