@@ -1,8 +1,10 @@
-// Callers on several cores share one heap, behind a lock.
+// Callers share a BlockHeap behind a lock of their own, with no SharedHeap to protect them.
 
 import cores
 import promised { Block, BlockHeap, Class, Link, Plan, Ticket, TicketsOpen }
-import ./helpers { availability, heap_with, large, plan_for, small }
+import sim
+import tasks
+import ./helpers { Stop, availability, get_stopped, heap_with, large, limits, plan_for, small }
 
 locked port Memory = LockedHeap
 
@@ -24,10 +26,7 @@ pub fn LockedHeap.allocate(edit self, class: Class<3>) -> Block<3>? { @heap.allo
 
 pub fn LockedHeap.free(edit self, block: Block<3>) { @heap.free(block) }
 
-// A refusal frees none.
-pub fn LockedHeap.free_all(edit self) -> Int {
-  @heap.free_all() catch TicketsOpen(_) { 0 }
-}
+pub fn LockedHeap.free_all(edit self) -> Int fails TicketsOpen { @heap.free_all() }
 
 pub fn LockedHeap.recycle(edit self, edit ticket: Ticket<3>, block: Block<3>) {
   @heap.recycle(edit ticket, block)
@@ -44,6 +43,8 @@ pub fn LockedHeap.copy_start(edit self, from: Block<3>, to: Block<3>) {
 }
 
 pub fn LockedHeap.availability(self) -> [u32; 3] { availability(@heap) }
+
+pub fn LockedHeap.reserved(self, class: Class<3>) -> u32 { @heap.reserved(class) }
 
 // Returns false if it was refused, and otherwise has to get its blocks and keep them to itself.
 fn update(mark: u8) -> Bool {
@@ -158,11 +159,16 @@ fn draw_and_leave() -> Int {
   3
 }
 
+// Returns how many blocks were freed, which is 0 if it was refused.
+fn try_emptying() -> Int {
+  Memory.free_all() catch TicketsOpen(_) { 0 }
+}
+
 test "a heap is emptied while others draw, and each block is kept and then counted once" {
   with Memory = LockedHeap { heap: heap_with(4, 0, 2) } {
     simulate(only: [], () => {
       changes = cores.map([0, 1, 2, 3], caller => if caller == 0 {
-        -Memory.free_all() - Memory.free_all()
+        -try_emptying() - try_emptying()
       } else {
         draw_and_leave()
       })
@@ -171,5 +177,38 @@ test "a heap is emptied while others draw, and each block is kept and then count
     })
 
     expect Memory.availability() == [4, 0, 2]
+  }
+}
+
+// Runs a job that's stopped before it can close its ticket.
+fn lose_ticket(plan: Plan<3>, stop: Stop) {
+  sim.allow_panics(1)
+  expect tasks.isolated(limits: limits, () => {
+    theirs = Memory.reserve(plan) else return
+    get_stopped(stop)
+    Memory.close(take theirs)
+  }) fails tasks.StopReport { .. }
+}
+
+test "a stopped task's blocks stay reserved, and other promises are still kept" {
+  stop = each(Stop.all)
+  with Memory = LockedHeap { heap: heap_with(2, 0, 0) } {
+    var mine = try Memory.reserve(Plan.block(small))
+    lose_ticket(Plan.block(small), stop)
+    _ = Memory.draw(edit mine, small, 7)
+    Memory.close(take mine)
+    expect Memory.reserved(small) == 1
+  }
+}
+
+test "a lost ticket counts as open, and the rest of the heap can still be used" {
+  with Memory = LockedHeap { heap: heap_with(10, 0, 0) } {
+    lose_ticket(plan_for(4, 0, 0), :by_panic)
+    expect Memory.availability() == [6, 0, 0] and Memory.reserved(small) == 4
+    expect Memory.free_all() fails TicketsOpen { count: 1 }
+
+    var mine = try Memory.reserve(plan_for(6, 0, 0))
+    for _ in 0..6 { _ = Memory.draw(edit mine, small, 7) }
+    Memory.close(take mine)
   }
 }
