@@ -294,7 +294,7 @@ The proofs have these limits:
 **Only tested:**
 - **Constant time.** The slowest draw, `try_draw`, recycle, `allocate` or `free` takes exactly as many steps in a heap of 50,000 blocks, of 100 classes or of 1 MB blocks as in a heap with one block of one byte (tests/steps.tests), and a repeat takes as many to describe for a bound of 2^56 as for 1. In a built program, draws from 4 million blocks may take at most ten times as long as draws from 100 (test/timing.stet). A link's calls, and a copy of 16 bytes, also take the same steps in small heaps and large ones, and a short copy in a 64 MB block may take at most ten times as long as in a small one (test/large_copy.stet).
 - **The time that emptying takes.** It takes as many steps for 1 MB blocks as for blocks of one byte, and no more for each of 2,000 blocks than for one (tests/steps.tests). test/large_empty.stet empties 4 million blocks in a built program.
-- **That a shared heap's tickets are closed** when their update returns, fails or is stopped, and that nobody else's are. tests/stopped_jobs.tests draws jobs that end in each way, and test/large_shared.stet stops jobs on real cores.
+- **That a shared heap's tickets are closed** when their update returns, fails or is stopped, and that nobody else's are. tests/sharing_stops.tests draws jobs that end in each way, and test/large_shared.stet stops jobs on real cores.
 - That a `SharedHeap`'s accepted calls do what a `BlockHeap`'s would, and which `Misuse` a refusal gives. test/readme.sh runs the example above. The compiler can't see that its `free_all` asks for no memory, since that asks the runtime which jobs have ended.
 - That emptying one heap leaves another alone.
 - **That the memory is real.** A heap of 180 MB is resident as soon as it's made, and drawing and writing all of it adds nothing, to within 4 MB (test/resident.stet). What's proved is only that a new heap's blocks aren't filled with zeros, which a system would hand out on credit.

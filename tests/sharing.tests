@@ -1,4 +1,4 @@
-// Jobs share a heap as README.md shows, and some of them misuse it.
+// Jobs share a SharedHeap as README.md shows, and some of them misuse it.
 
 import cores
 import promised { Block, Link, Plan, Shortage, TicketsOpen, link_size }

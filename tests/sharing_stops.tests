@@ -1,4 +1,4 @@
-// Jobs share a heap as README.md shows, and some of them are stopped with tickets open.
+// Jobs share a SharedHeap as README.md shows, and some of them are stopped with tickets open.
 
 import cores
 import promised { Plan, TicketsOpen }
