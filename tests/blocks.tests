@@ -1,7 +1,7 @@
 import promised { BlockHeap, Class, SizeClass }
 import sim
 import tasks
-import ./helpers { availability, heap_with, large, medium, small }
+import ./helpers { availability, heap_with, large, limits, medium, small }
 
 test "a class gives out each of its blocks, and then none" {
   var heap = heap_with(2, 1, 0)
@@ -20,7 +20,7 @@ test "blocks have their class's size, and share no bytes" {
   var heap = heap_with(2, 2, 0)
   blocks = [small, small, medium, medium].filter_map(class => heap.allocate(class))
   for mark, block in blocks { heap.bytes(block).fill(u8(mark)) }
-  expect blocks.map(block => heap.bytes(block).size) == [16, 16, 64, 64]
+  expect blocks.map(block => heap.bytes(block).size) == [8, 8, 64, 64]
   for mark, block in blocks { expect heap.bytes(block).all(byte => byte == mark) }
 }
 

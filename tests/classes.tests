@@ -4,7 +4,7 @@
 import promised {
   BlockHeap, Class, Link, Plan, Shortage, SizeClass, TooManyBlocks, Usage, link_size,
 }
-import ./helpers { must_allocate, refusal }
+import ./helpers { allocate_many, must_allocate, refusal }
 
 fn all_classes<n>() -> List<Class<n>> { List.filled_by(n, index => Class<n>.at(index)) }
 
@@ -142,7 +142,7 @@ test "plans and tickets recycle in every class" {
 fn check_emptying<n>() {
   var heap = graded_heap<n>()
   for index, class in all_classes<n>() {
-    blocks = List.filled_by(index + 2, _ => must_allocate(edit heap, class))
+    blocks = allocate_many(edit heap, class, index + 2)
     heap.free(blocks[0])
   }
 

@@ -1,27 +1,27 @@
 import promised { Block, BlockHeap, Class, Plan, Report, SizeClass }
 import sim
 import tasks
-import ./helpers { four_block_heap, must_allocate, narrow, wide }
+import ./helpers { heap_with, limits, medium, must_allocate, small }
 
 const one_to_eight: [u8; 8] = [1, 2, 3, 4, 5, 6, 7, 8]
 
-fn holding(edit heap: BlockHeap<2>, class: Class<2>, bytes: [u8]) -> Block<2> {
+fn holding(edit heap: BlockHeap<3>, class: Class<3>, bytes: [u8]) -> Block<3> {
   block = must_allocate(edit heap, class)
   heap.bytes(block).copy_from(bytes)
   block
 }
 
 test "a copy between two blocks of a class changes just the bytes that it names" {
-  var heap = four_block_heap()
-  a = holding(edit heap, narrow, one_to_eight)
-  b = holding(edit heap, narrow, [0; 8])
+  var heap = heap_with(2, 2)
+  a = holding(edit heap, small, one_to_eight)
+  b = holding(edit heap, small, [0; 8])
   heap.copy_bytes(a, 4, b, 1, 4)
   expect heap.bytes(b) == [0, 5, 6, 7, 8, 0, 0, 0] and heap.bytes(a) == one_to_eight
 }
 
 test "overlapping ranges are copied as if all of the bytes had been read first" {
-  var heap = four_block_heap()
-  a = holding(edit heap, narrow, one_to_eight)
+  var heap = heap_with(2, 2)
+  a = holding(edit heap, small, one_to_eight)
   heap.copy_bytes(a, 0, a, 2, 5)
   expect heap.bytes(a) == [1, 2, 1, 2, 3, 4, 5, 8]
 
@@ -31,26 +31,26 @@ test "overlapping ranges are copied as if all of the bytes had been read first" 
 }
 
 test "a copy goes either way between classes, and changes no count" {
-  var heap = four_block_heap()
-  a = holding(edit heap, narrow, one_to_eight)
-  c = holding(edit heap, wide, [0; 64])
-  ticket = heap.reserve(Plan.block(wide))
+  var heap = heap_with(2, 2)
+  a = holding(edit heap, small, one_to_eight)
+  c = holding(edit heap, medium, [0; 64])
+  ticket = heap.reserve(Plan.block(medium))
 
   heap.copy_bytes(a, 0, c, 56, 8)
   expect heap.bytes(c)[..56] == [0; 56] and heap.bytes(c)[56..] == one_to_eight
   heap.copy_bytes(c, 60, a, 0, 3)
   expect heap.bytes(a) == [5, 6, 7, 4, 5, 6, 7, 8]
 
-  expect heap.available(narrow) == 1 and heap.reserved(narrow) == 0
-  expect heap.available(wide) == 0 and heap.reserved(wide) == 1
+  expect heap.available(small) == 1 and heap.reserved(small) == 0
+  expect heap.available(medium) == 0 and heap.reserved(medium) == 1
   heap.close(take ticket)
 }
 
 test "a copy of no bytes is allowed up to the end of a block, and changes nothing" {
-  var heap = four_block_heap()
-  a = holding(edit heap, narrow, one_to_eight)
-  b = holding(edit heap, narrow, [0; 8])
-  c = holding(edit heap, wide, [0; 64])
+  var heap = heap_with(2, 2)
+  a = holding(edit heap, small, one_to_eight)
+  b = holding(edit heap, small, [0; 8])
+  c = holding(edit heap, medium, [0; 64])
   heap.copy_bytes(a, each(0, 8), b, each(0, 8), 0)
   heap.copy_bytes(a, 8, c, 64, 0)
   heap.copy_bytes(c, 64, b, 8, 0)
@@ -58,12 +58,8 @@ test "a copy of no bytes is allowed up to the end of a block, and changes nothin
 }
 
 test "a block of no bytes can be copied to and from" {
-  var heap = BlockHeap.new([
-    SizeClass { block_size: 0, block_count: 2 },
-    SizeClass { block_size: 8, block_count: 1 },
-  ])
-
-  blocks = [narrow, narrow, wide].map(class => must_allocate(edit heap, class))
+  var heap = heap_with(2, 1, sizes: [0, 8, 0])
+  blocks = [small, small, medium].map(class => must_allocate(edit heap, class))
   heap.copy_bytes(blocks[each(0..3)], 0, blocks[each(0..3)], 0, 0)
   expect blocks.all(block => heap.has(block))
 }
@@ -76,20 +72,20 @@ test "a range that isn't wholly inside its block panics" {
     each((5, 0, 4), (0, 5, 4), (9, 0, 0), (0, 9, 0), (0, 0, 9), (1 << 56, 1 << 56, 1 << 56))
 
   expect tasks.isolated(() => {
-    var heap = four_block_heap()
-    blocks = [narrow, narrow].map(class => must_allocate(edit heap, class))
+    var heap = heap_with(2, 2)
+    blocks = [small, small].map(class => must_allocate(edit heap, class))
     heap.copy_bytes(blocks[from], from_offset, blocks[to], to_offset, length)
   }) fails tasks.StopReport { .. }
 }
 
 test "a range has to fit its own block, and not just the larger one" {
   sim.allow_panics(1)
-  is_from_narrow = each(true, false)
+  is_from_small = each(true, false)
   expect tasks.isolated(() => {
-    var heap = four_block_heap()
-    a = must_allocate(edit heap, narrow)
-    c = must_allocate(edit heap, wide)
-    if is_from_narrow { heap.copy_bytes(a, 0, c, 0, 9) } else { heap.copy_bytes(c, 0, a, 0, 9) }
+    var heap = heap_with(2, 2)
+    a = must_allocate(edit heap, small)
+    c = must_allocate(edit heap, medium)
+    if is_from_small { heap.copy_bytes(a, 0, c, 0, 9) } else { heap.copy_bytes(c, 0, a, 0, 9) }
   }) fails tasks.StopReport { .. }
 }
 
@@ -98,12 +94,12 @@ type BadBlock = freed | reused | foreign
 test "a copy to or from a stale or foreign block panics, whatever its length" {
   sim.allow_panics(1)
   kind = each(BadBlock.all)
-  class = each(narrow, wide)
+  class = each(small, medium)
   is_source = each(true, false)
   length = each(0, 4)
   expect tasks.isolated(() => {
-    var heap = four_block_heap(), other = four_block_heap()
-    good = must_allocate(edit heap, narrow)
+    var heap = heap_with(2, 2), other = heap_with(2, 2)
+    good = must_allocate(edit heap, small)
     var bad = must_allocate(edit heap, class)
     if kind is :freed | :reused { heap.free(bad) }
     if kind is :reused { _ = must_allocate(edit heap, class) }

@@ -1,3 +1,4 @@
+import arrays
 import promised { Block, BlockHeap, Class, Plan, Shortage, SizeClass, Ticket }
 import sharing { SharedHeap }
 import tasks
@@ -6,13 +7,24 @@ pub const small = Class<3>.at(0)
 pub const medium = Class<3>.at(1)
 pub const large = Class<3>.at(2)
 
-// A heap with this many blocks of 16, 64 and 256 bytes.
-pub fn heap_with(smalls: u32, mediums: u32, larges: u32) -> BlockHeap<3> {
-  BlockHeap.new([
-    SizeClass { block_size: 16, block_count: smalls },
-    SizeClass { block_size: 64, block_count: mediums },
-    SizeClass { block_size: 256, block_count: larges },
-  ])
+const usual_sizes: [Size; 3] = [8, 64, 512]
+
+fn size_classes(counts: [u32; 3], sizes: [Size; 3]) -> [SizeClass; 3] {
+  arrays.map([0, 1, 2], at => SizeClass { block_size: sizes[at], block_count: counts[at] })
+}
+
+// A heap with this many blocks of each class.
+pub fn heap_with(
+  smalls: u32 = 0,
+  mediums: u32 = 0,
+  larges: u32 = 0,
+  sizes: [Size; 3] = usual_sizes,
+) -> BlockHeap<3> {
+  BlockHeap.new(size_classes([smalls, mediums, larges], sizes))
+}
+
+pub fn shared_heap_with(smalls: u32 = 0, mediums: u32 = 0, larges: u32 = 0) -> SharedHeap<3> {
+  SharedHeap.new(size_classes([smalls, mediums, larges], usual_sizes))
 }
 
 pub fn availability(heap: BlockHeap<3>) -> [u32; 3] {
@@ -20,7 +32,7 @@ pub fn availability(heap: BlockHeap<3>) -> [u32; 3] {
 }
 
 // A plan whose one path draws up to this many blocks of each class.
-pub fn plan_for(smalls: Size, mediums: Size, larges: Size) -> Plan<3> {
+pub fn plan_for(smalls: Size = 0, mediums: Size = 0, larges: Size = 0) -> Plan<3> {
   Plan.sequence([
     Plan.repeat(smalls, Plan.block(small)),
     Plan.repeat(mediums, Plan.block(medium)),
@@ -28,13 +40,14 @@ pub fn plan_for(smalls: Size, mediums: Size, larges: Size) -> Plan<3> {
   ])
 }
 
-// A draw of one small block, and a recycle of one.
-pub const draw_one = Plan.block(small)
-pub const recycle_one = Plan.recycle(1, small)
+pub const draw_small = Plan.block(small)
+pub const recycle_small = Plan.recycle(1, small)
+pub const draw_medium = Plan.block(medium)
+pub const recycle_medium = Plan.recycle(1, medium)
 
-// Spells out a sequence of those, as in "DDR".
+// Spells out a sequence of draws and recycles of small blocks, as in "DDR".
 pub fn spelled(letters: Str) -> Plan<3> {
-  Plan.sequence(letters.bytes.map(letter => if letter == 'D' { draw_one } else { recycle_one }))
+  Plan.sequence(letters.bytes.map(letter => if letter == 'D' { draw_small } else { recycle_small }))
 }
 
 pub fn must_reserve(edit heap: BlockHeap<3>, plan: Plan<3>) -> Ticket<3> {
@@ -48,42 +61,12 @@ pub fn refusal<n>(edit heap: BlockHeap<n>, plan: Plan<n>) -> Shortage? {
   none
 }
 
-pub const narrow = Class<2>.at(0)
-pub const wide = Class<2>.at(1)
-
-// A heap with two narrow blocks of 8 bytes, and two wide ones of 64.
-pub fn four_block_heap() -> BlockHeap<2> {
-  BlockHeap.new([
-    SizeClass { block_size: 8, block_count: 2 },
-    SizeClass { block_size: 64, block_count: 2 },
-  ])
-}
-
 pub fn must_allocate<n>(edit heap: BlockHeap<n>, class: Class<n>) -> Block<n> {
   heap.allocate(class) else panic("class {class.index} has no block available")
 }
 
-pub const node = Class<2>.at(0)
-pub const page = Class<2>.at(1)
-
-pub fn heap_of(nodes: u32, pages: u32 = 0) -> BlockHeap<2> {
-  BlockHeap.new([
-    SizeClass { block_size: 64, block_count: nodes },
-    SizeClass { block_size: 512, block_count: pages },
-  ])
-}
-
-pub fn allocate_nodes(edit heap: BlockHeap<2>, count: Size) -> List<Block<2>> {
-  List.filled_by(count, _ => must_allocate(edit heap, node))
-}
-
-pub fn plan_nodes(count: Size) -> Plan<2> { Plan.repeat(count, Plan.block(node)) }
-
-pub fn shared_heap_of(node_count: u32, page_count: u32 = 0) -> SharedHeap<2> {
-  SharedHeap.new([
-    SizeClass { block_size: 64, block_count: node_count },
-    SizeClass { block_size: 512, block_count: page_count },
-  ])
+pub fn allocate_many<n>(edit heap: BlockHeap<n>, class: Class<n>, count: Size) -> List<Block<n>> {
+  List.filled_by(count, _ => must_allocate(edit heap, class))
 }
 
 pub type Stop = by_panic | by_memory_limit

@@ -4,6 +4,9 @@
 import promised { Block, BlockHeap, Class, Link, Ticket, TicketsOpen, Usage, link_size }
 import ./helpers { heap_with, large, medium, plan_for, small }
 
+// Every block has room for a link.
+const block_sizes: [Size; 3] = [16, 64, 256]
+
 type Few = u8 where it <= 3
 type Capacity = u8 where it <= 6
 
@@ -191,7 +194,7 @@ fn Model.free_all(edit self, edit heap: BlockHeap<3>) {
 
 // A job may leave tickets open. Emptying is tried after it, and again as each of those is closed.
 fn check_jobs(capacities: [Capacity; 3], jobs: [List<Step>]) {
-  var heap = heap_with(capacities[0], capacities[1], capacities[2])
+  var heap = heap_with(capacities[0], capacities[1], capacities[2], block_sizes)
   var model = Model { capacities }, tickets = List<Ticket<3>>()
   for number, steps in jobs {
     if number > 0 {
@@ -231,7 +234,7 @@ test "an emptied heap agrees with plain lists" (capacities: [Capacity; 3], jobs:
 
 // Random steps seldom make many calls on one ticket, which is what a wrong peak needs to show.
 test "one busy ticket agrees with plain lists" (reserved: Few, are_draws: List<Bool>) {
-  var heap = heap_with(6, 0, 0)
+  var heap = heap_with(6, 0, 0, block_sizes)
   var model = Model { capacities: [6, 0, 0] }, tickets = List<Ticket<3>>()
   steps = List.filled(3, Step.allocate(small))
     + [Step.reserve([reserved, 0, 0])]

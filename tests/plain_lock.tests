@@ -39,7 +39,7 @@ pub fn LockedHeap.is_marked(self, block: Block<3>, mark: u8) -> Bool {
 pub fn LockedHeap.follow(self, link: Link) -> Block<3>? { @heap.follow(link) }
 
 pub fn LockedHeap.copy_start(edit self, from: Block<3>, to: Block<3>) {
-  @heap.copy_bytes(from, 0, to, 0, 16)
+  @heap.copy_bytes(from, 0, to, 0, @heap.bytes(to).size)
 }
 
 pub fn LockedHeap.availability(self) -> [u32; 3] { availability(@heap) }

@@ -1,5 +1,5 @@
 import promised { Class, Plan, TooManyBlocks }
-import ./helpers { draw_one, large, medium, plan_for, recycle_one, small, spelled }
+import ./helpers { draw_small, large, medium, plan_for, recycle_small, small, spelled }
 
 const most_blocks = 0xffff_ffff
 
@@ -40,27 +40,27 @@ const constant_plan = Plan.repeat(4, Plan.block(large))
 
 expect needs(constant_plan) == [0, 0, 4]
 
-const maybe_recycle = Plan.alternatives([recycle_one, Plan<3>.nothing()])
+const maybe_recycle = Plan.alternatives([recycle_small, Plan<3>.nothing()])
 
 test "a sequence that recycles needs its highest level, so order matters" {
   expect needs(spelled("DDRD")) == [2, 0, 0]
   expect needs(spelled("RD")) == [0, 0, 0]
   expect needs(spelled("DR")) == [1, 0, 0]
   expect needs(spelled("DRRDDD")) == [2, 0, 0]
-  expect needs(Plan.sequence([Plan.recycle(1, medium), draw_one])) == [1, 0, 0]
-  expect needs(Plan.sequence([Plan.recycle(0, small), draw_one])) == [1, 0, 0]
+  expect needs(Plan.sequence([Plan.recycle(1, medium), draw_small])) == [1, 0, 0]
+  expect needs(Plan.sequence([Plan.recycle(0, small), draw_small])) == [1, 0, 0]
 }
 
 test "a step only counts on what every path before it recycles" {
-  expect needs(Plan.sequence([Plan.repeat(5, recycle_one), draw_one])) == [1, 0, 0]
-  expect needs(Plan.sequence([maybe_recycle, draw_one])) == [1, 0, 0]
+  expect needs(Plan.sequence([Plan.repeat(5, recycle_small), draw_small])) == [1, 0, 0]
+  expect needs(Plan.sequence([maybe_recycle, draw_small])) == [1, 0, 0]
 
   two_or_three = Plan.alternatives([Plan.recycle(2, small), Plan.recycle(3, small)])
   expect needs(Plan.sequence([two_or_three, spelled("DDDD")])) == [2, 0, 0]
 }
 
 test "the option that climbs highest needn't be the one that ends highest" {
-  either = Plan.alternatives([spelled("DDDRRR"), draw_one])
+  either = Plan.alternatives([spelled("DDDRRR"), draw_small])
   expect needs(Plan.sequence([either, spelled("DDD")])) == [4, 0, 0]
 }
 
@@ -80,7 +80,7 @@ test "many draws alone don't make a plan too large" {
 test "a plan is too large if every path ends 2^32 below its start" {
   lowest = Plan.recycle(most_blocks, small)
   expect needs(lowest) == [0, 0, 0]
-  expect Plan.sequence([lowest, recycle_one]) fails TooManyBlocks { class_index: 0 }
+  expect Plan.sequence([lowest, recycle_small]) fails TooManyBlocks { class_index: 0 }
   expect needs(Plan.sequence([lowest, maybe_recycle])) == [0, 0, 0]
   expect Plan.recycle(each(1 << 32, 1 << 56), large) fails TooManyBlocks { class_index: 2 }
   expect needs(Plan.repeat(1 << 56, lowest)) == [0, 0, 0]
@@ -90,8 +90,8 @@ test "a sequence may dip below that, and loses nothing on the way back up" {
   down = Plan.recycle(most_blocks, small)
   up = plan_for(most_blocks, 0, 0)
   expect Plan.sequence([down, down, up]) == down
-  expect needs(Plan.sequence([down, down, down, up, up, up, draw_one])) == [1, 0, 0]
-  expect Plan.sequence([up, draw_one, down]) fails TooManyBlocks { class_index: 0 }
+  expect needs(Plan.sequence([down, down, down, up, up, up, draw_small])) == [1, 0, 0]
+  expect Plan.sequence([up, draw_small, down]) fails TooManyBlocks { class_index: 0 }
 }
 
 test "the first class that's too large is named, whichever way it is and whichever step does it" {

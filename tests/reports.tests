@@ -8,10 +8,10 @@ test "a report compares what was drawn with what was reserved" {
   report = heap.close(take ticket)
 
   expect report.usage(small)
-    == Usage { block_size: 16, reserved: 3, drawn: 2, recycled: 0, peak: 2, released: 1 }
+    == Usage { block_size: 8, reserved: 3, drawn: 2, recycled: 0, peak: 2, released: 1 }
   expect report.usage(medium).unused() == 0 and report.usage(large).unused() == 1
-  expect (report.reserved_bytes(), report.drawn_bytes(), report.unused_bytes()) == (560, 288, 272)
-  expect "{report}" == "drew 2 of 3 x 16 B, 1 of 2 x 256 B, and left 272 of 560 bytes unused"
+  expect (report.reserved_bytes(), report.drawn_bytes(), report.unused_bytes()) == (1048, 528, 520)
+  expect "{report}" == "drew 2 of 3 x 8 B, 1 of 2 x 512 B, and left 520 of 1048 bytes unused"
 }
 
 test "a block that was drawn and freed still counts as drawn" {
@@ -28,15 +28,15 @@ test "one recycle in any class changes the wording for them all" {
   block = must_allocate(edit heap, large)
   heap.recycle(edit ticket, block)
   expect "{heap.close(take ticket)}"
-    == "peaked at 1 of 3 x 16 B (drew 1, recycled 0), 0 of 0 x 256 B (drew 0, recycled 1), "
-      + "and left 32 of 48 bytes unused"
+    == "peaked at 1 of 3 x 8 B (drew 1, recycled 0), 0 of 0 x 512 B (drew 0, recycled 1), "
+      + "and left 16 of 24 bytes unused"
 }
 
 test "a ticket that never made the recycles in its plan has the plain wording" {
   var heap = heap_with(9, 9, 9)
   var ticket = heap.reserve(spelled("DDRD"))
   _ = heap.draw(edit ticket, small)
-  expect "{heap.close(take ticket)}" == "drew 1 of 2 x 16 B, and left 16 of 32 bytes unused"
+  expect "{heap.close(take ticket)}" == "drew 1 of 2 x 8 B, and left 8 of 16 bytes unused"
 }
 
 test "an empty plan's report says so" {

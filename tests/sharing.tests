@@ -4,24 +4,24 @@ import cores
 import promised { Block, Link, Plan, Shortage, TicketsOpen, link_size }
 import sharing { Misuse, SharedHeap, SharedTicket, with_ticket }
 import tasks
-import ./helpers { node, page, plan_nodes, shared_heap_of }
+import ./helpers { large, medium, plan_for, shared_heap_with }
 
-locked port Memory = SharedHeap<2>
-locked port Other = SharedHeap<2>
+locked port Memory = SharedHeap<3>
+locked port Other = SharedHeap<3>
 
-fn counts() -> (u32, u32) { (Memory.available(node), Memory.reserved(node)) }
+fn counts() -> (u32, u32) { (Memory.available(medium), Memory.reserved(medium)) }
 
-fn must_allocate() -> Block<2> { Memory.allocate(node) else panic("the heap has room") }
+fn must_allocate() -> Block<3> { Memory.allocate(medium) else panic("the heap has room") }
 
-fn contents(block: Block<2>) -> [u8; 64] {
+fn contents(block: Block<3>) -> [u8; 64] {
   var bytes = [u8(0); 64]
   Memory.read_bytes(block, 0, edit bytes)
   bytes
 }
 
 fn misbehave() {
-  with_ticket(Memory, Plan<2>.nothing(), theirs => {
-    b = Memory.allocate(node) else return
+  with_ticket(Memory, Plan<3>.nothing(), theirs => {
+    b = Memory.allocate(medium) else return
     expect Memory.copy_bytes(b, 0, b, 64, 1) fails :outside_block
     Memory.free(b)
 
@@ -30,33 +30,35 @@ fn misbehave() {
     expect Memory.recycle(theirs, b) fails :block_not_in_use
     expect Memory.read_bytes(b, 0, edit buffer) fails :block_not_in_use
     expect Memory.write_bytes(b, 0, buffer) fails :block_not_in_use
-    expect Memory.draw(theirs, node) fails :no_block_left
+    expect Memory.draw(theirs, medium) fails :no_block_left
     _ = Memory.close(theirs)
   })
 }
 
-test "another job's misuses are refused, and don't end my update" with Memory = shared_heap_of(10) {
-  with_ticket(Memory, plan_nodes(2), mine => {
-    _ = Memory.draw(mine, node)
+test "another job's misuses are refused, and don't end my update"
+    with Memory = shared_heap_with(mediums: 10) {
+  with_ticket(Memory, plan_for(mediums: 2), mine => {
+    _ = Memory.draw(mine, medium)
     tasks.isolated(misbehave)
-    _ = Memory.draw(mine, node)
+    _ = Memory.draw(mine, medium)
     expect "{Memory.close(mine)}" == "drew 2 of 2 x 64 B, and left 0 of 128 bytes unused"
   })
 
   expect counts() == (8, 0)
 }
 
-fn expect_not_open(ticket: SharedTicket, block: Block<2>) {
-  expect Memory.draw(ticket, node) fails :ticket_not_open
+fn expect_not_open(ticket: SharedTicket, block: Block<3>) {
+  expect Memory.draw(ticket, medium) fails :ticket_not_open
   expect Memory.recycle(ticket, block) fails :ticket_not_open
   expect Memory.close(ticket) fails :ticket_not_open
 }
 
-test "a closed ticket is refused, even once another is open" with Memory = shared_heap_of(3) {
+test "a closed ticket is refused, even once another is open"
+    with Memory = shared_heap_with(mediums: 3) {
   block = must_allocate()
-  with_ticket(Memory, plan_nodes(2), closed => {
+  with_ticket(Memory, plan_for(mediums: 2), closed => {
     _ = Memory.close(closed)
-    with_ticket(Memory, plan_nodes(2), _ => {
+    with_ticket(Memory, plan_for(mediums: 2), _ => {
       expect_not_open(closed, block)
       expect counts() == (0, 2)
     })
@@ -66,26 +68,30 @@ test "a closed ticket is refused, even once another is open" with Memory = share
 }
 
 test "another heap's ticket or block is refused, and stays good in its own"
-    with Memory = shared_heap_of(2), Other = shared_heap_of(2) {
+    with Memory = shared_heap_with(mediums: 2), Other = shared_heap_with(mediums: 2) {
   mine = must_allocate()
-  with_ticket(Memory, plan_nodes(1), ticket => with_ticket(Other, plan_nodes(2), foreign => {
-    block = Other.draw(foreign, node)
-    var buffer = [u8(1)]
-    expect_not_open(foreign, mine)
-    expect Memory.free(block) fails :block_not_in_use
-    expect Memory.recycle(ticket, block) fails :block_not_in_use
-    expect Memory.read_bytes(block, 0, edit buffer) fails :block_not_in_use
-    expect Memory.write_bytes(block, 0, buffer) fails :block_not_in_use
-    expect Memory.copy_bytes(block, 0, mine, 0, 1) fails :block_not_in_use
-    expect Memory.copy_bytes(mine, 0, block, 0, 1) fails :block_not_in_use
-    expect counts() == (0, 1)
-    Other.recycle(foreign, block)
-  }))
+  with_ticket(
+    Memory,
+    plan_for(mediums: 1),
+    ticket => with_ticket(Other, plan_for(mediums: 2), foreign => {
+      block = Other.draw(foreign, medium)
+      var buffer = [u8(1)]
+      expect_not_open(foreign, mine)
+      expect Memory.free(block) fails :block_not_in_use
+      expect Memory.recycle(ticket, block) fails :block_not_in_use
+      expect Memory.read_bytes(block, 0, edit buffer) fails :block_not_in_use
+      expect Memory.write_bytes(block, 0, buffer) fails :block_not_in_use
+      expect Memory.copy_bytes(block, 0, mine, 0, 1) fails :block_not_in_use
+      expect Memory.copy_bytes(mine, 0, block, 0, 1) fails :block_not_in_use
+      expect counts() == (0, 1)
+      Other.recycle(foreign, block)
+    }),
+  )
 
-  expect counts() == (1, 0) and Other.available(node) == 2
+  expect counts() == (1, 0) and Other.available(medium) == 2
 }
 
-test "a range that isn't inside its block is refused" with Memory = shared_heap_of(1) {
+test "a range that isn't inside its block is refused" with Memory = shared_heap_with(mediums: 1) {
   block = must_allocate()
   Memory.write_bytes(block, 0, [7; 64])
   offset = each(Int.min_value(), -1, 63, 64, 65, Int.max_value())
@@ -99,10 +105,10 @@ test "a range that isn't inside its block is refused" with Memory = shared_heap_
 }
 
 test "a call that's wrong twice is refused for its ticket, and then for each block or range in turn"
-    with Memory = shared_heap_of(3) {
+    with Memory = shared_heap_with(mediums: 3) {
   (in_use, freed) = (must_allocate(), must_allocate())
   Memory.free(freed)
-  with_ticket(Memory, plan_nodes(1), closed => {
+  with_ticket(Memory, plan_for(mediums: 1), closed => {
     _ = Memory.close(closed)
     expect Memory.recycle(closed, freed) fails :ticket_not_open
   })
@@ -113,7 +119,8 @@ test "a call that's wrong twice is refused for its ticket, and then for each blo
   expect counts() == (2, 0)
 }
 
-test "bytes and links are written, copied and read back" with Memory = shared_heap_of(2, 1) {
+test "bytes and links are written, copied and read back"
+    with Memory = shared_heap_with(mediums: 2, larges: 1) {
   (a, b) = (must_allocate(), must_allocate())
   Memory.write_bytes(b, 0, [7; 64])
   var bytes = [u8(0); link_size]
@@ -126,16 +133,18 @@ test "bytes and links are written, copied and read back" with Memory = shared_he
   var found = [u8(0); link_size]
   Memory.read_bytes(b, 3, edit found)
   expect Memory.follow(Link.load(found, 0)) == a
-  expect Memory.block_at(node, b.index) == b and Memory.class_for(65) == page
+  expect Memory.block_at(medium, b.index) == b and Memory.class_for(65) == large
 }
 
 data GaveUp {}
 
-test "a ticket is closed when its update returns or fails" with Memory = shared_heap_of(5) {
-  expect with_ticket(Memory, plan_nodes(3), ticket => Memory.draw(ticket, node).class) == node
+test "a ticket is closed when its update returns or fails"
+    with Memory = shared_heap_with(mediums: 5) {
+  expect with_ticket(Memory, plan_for(mediums: 3), ticket => Memory.draw(ticket, medium).class)
+    == medium
   expect counts() == (4, 0)
-  expect with_ticket(Memory, plan_nodes(3), ticket => {
-    _ = Memory.draw(ticket, node)
+  expect with_ticket(Memory, plan_for(mediums: 3), ticket => {
+    _ = Memory.draw(ticket, medium)
     expect Memory.free_all() fails TicketsOpen { count: 1 }
     fail GaveUp {}
   }) fails GaveUp {}
@@ -143,9 +152,10 @@ test "a ticket is closed when its update returns or fails" with Memory = shared_
   expect counts() == (3, 0) and Memory.free_all() == 2
 }
 
-test "a refused plan opens no ticket, and its update isn't run" with Memory = shared_heap_of(1) {
-  expect with_ticket(Memory, plan_nodes(2), _ => { fail GaveUp {} }) fails Shortage {
-    class_index: 0,
+test "a refused plan opens no ticket, and its update isn't run"
+    with Memory = shared_heap_with(mediums: 1) {
+  expect with_ticket(Memory, plan_for(mediums: 2), _ => { fail GaveUp {} }) fails Shortage {
+    class_index: 1,
     needed: 2,
     available: 1,
   }
@@ -153,15 +163,16 @@ test "a refused plan opens no ticket, and its update isn't run" with Memory = sh
   expect Memory.free_all() == 0
 }
 
-fn draw_if_any_left(ticket: SharedTicket) -> Block<2>? {
-  Memory.draw(ticket, node) catch misuse {
+fn draw_if_any_left(ticket: SharedTicket) -> Block<3>? {
+  Memory.draw(ticket, medium) catch misuse {
     expect misuse == :no_block_left
     return none
   }
 }
 
-test "four tasks share a ticket for three, and one is refused" with Memory = shared_heap_of(10) {
-  with_ticket(Memory, plan_nodes(3), ticket => {
+test "four tasks share a ticket for three, and one is refused"
+    with Memory = shared_heap_with(mediums: 10) {
+  with_ticket(Memory, plan_for(mediums: 3), ticket => {
     drawn = tasks.map_index(4, _ => draw_if_any_left(ticket)).filter_map(block => block?.index)
     expect drawn.size == 3 and Set.of(drawn).size == 3
   })
@@ -171,11 +182,11 @@ test "four tasks share a ticket for three, and one is refused" with Memory = sha
 
 // Moves its mark through three blocks, with only two reserved.
 fn rebuild(mark: u8) {
-  with_ticket(Memory, plan_nodes(2), ticket => {
-    var current = Memory.draw(ticket, node)
+  with_ticket(Memory, plan_for(mediums: 2), ticket => {
+    var current = Memory.draw(ticket, medium)
     Memory.write_bytes(current, 0, [mark; 64])
     for _ in 0..2 {
-      next = Memory.draw(ticket, node)
+      next = Memory.draw(ticket, medium)
       Memory.copy_bytes(current, 0, next, 0, 64)
       Memory.recycle(ticket, current)
       current = next
@@ -187,7 +198,7 @@ fn rebuild(mark: u8) {
 }
 
 test "updates on several cores finish, while others misuse the heap and empty it"
-    with Memory = shared_heap_of(4) {
+    with Memory = shared_heap_with(mediums: 4) {
   simulate(only: [], () => {
     _ = cores.map([u8(0), 1, 2, 3], caller => match caller {
       0 => misbehave()

@@ -5,31 +5,31 @@ import promised { Plan, TicketsOpen }
 import sharing { SharedHeap, with_ticket }
 import sim
 import tasks
-import ./helpers { Stop, get_stopped, limits, node, plan_nodes, shared_heap_of }
+import ./helpers { Stop, get_stopped, limits, medium, plan_for, shared_heap_with }
 
-locked port Memory = SharedHeap<2>
+locked port Memory = SharedHeap<3>
 
-fn counts() -> (u32, u32) { (Memory.available(node), Memory.reserved(node)) }
+fn counts() -> (u32, u32) { (Memory.available(medium), Memory.reserved(medium)) }
 
 test "a stopped job's ticket is closed, and what it drew stays in use"
-    with Memory = shared_heap_of(10) {
+    with Memory = shared_heap_with(mediums: 10) {
   sim.allow_panics(1)
   stop = each(Stop.all)
-  expect tasks.isolated(limits: limits, () => with_ticket(Memory, plan_nodes(4), ticket => {
-    _ = Memory.draw(ticket, node)
+  expect tasks.isolated(limits: limits, () => with_ticket(Memory, plan_for(mediums: 4), ticket => {
+    _ = Memory.draw(ticket, medium)
     get_stopped(stop)
   })) fails tasks.StopReport { .. }
 
   expect counts() == (9, 0)
   expect Memory.free_all() == 1
-  expect with_ticket(Memory, plan_nodes(10), _ => counts()) == (0, 10)
+  expect with_ticket(Memory, plan_for(mediums: 10), _ => counts()) == (0, 10)
 }
 
 test "healthy tasks' tickets are closed when another task of their job panics"
-    with Memory = shared_heap_of(10) {
+    with Memory = shared_heap_with(mediums: 10) {
   sim.allow_panics(1)
   expect tasks.isolated(() => tasks.each_index(3, number => if number < 2 {
-    with_ticket(Memory, plan_nodes(1), _ => _ = tasks.sleep(1h))
+    with_ticket(Memory, plan_for(mediums: 1), _ => _ = tasks.sleep(1h))
   } else {
     _ = tasks.sleep(1s)
     get_stopped(:by_panic)
@@ -40,17 +40,17 @@ test "healthy tasks' tickets are closed when another task of their job panics"
 }
 
 test "a job that's stopped inside mine loses its own ticket, and not the one that I lent it"
-    with Memory = shared_heap_of(10) {
+    with Memory = shared_heap_with(mediums: 10) {
   sim.allow_panics(1)
-  with_ticket(Memory, plan_nodes(3), mine => {
+  with_ticket(Memory, plan_for(mediums: 3), mine => {
     expect tasks.isolated(() => {
-      _ = Memory.draw(mine, node)
-      with_ticket(Memory, plan_nodes(2), _ => get_stopped(:by_panic))
+      _ = Memory.draw(mine, medium)
+      with_ticket(Memory, plan_for(mediums: 2), _ => get_stopped(:by_panic))
     }) fails tasks.StopReport { .. }
 
     expect counts() == (7, 2)
     expect Memory.free_all() fails TicketsOpen { count: 1 }
-    for _ in 0..2 { _ = Memory.draw(mine, node) }
+    for _ in 0..2 { _ = Memory.draw(mine, medium) }
     expect "{Memory.close(mine)}" == "drew 3 of 3 x 64 B, and left 0 of 192 bytes unused"
   })
 
@@ -58,14 +58,14 @@ test "a job that's stopped inside mine loses its own ticket, and not the one tha
 }
 
 test "what a stopped job recycled and didn't draw becomes available"
-    with Memory = shared_heap_of(2) {
+    with Memory = shared_heap_with(mediums: 2) {
   sim.allow_panics(1)
-  blocks = [try Memory.allocate(node), try Memory.allocate(node)]
+  blocks = [try Memory.allocate(medium), try Memory.allocate(medium)]
   links = blocks.map(block => block.link())
-  plan = Plan.sequence([Plan.recycle(2, node), Plan.block(node)])
+  plan = Plan.sequence([Plan.recycle(2, medium), Plan.block(medium)])
   expect tasks.isolated(() => with_ticket(Memory, plan, ticket => {
     for block in blocks { Memory.recycle(ticket, block) }
-    _ = Memory.draw(ticket, node)
+    _ = Memory.draw(ticket, medium)
     get_stopped(:by_panic)
   })) fails tasks.StopReport { .. }
 
@@ -95,9 +95,9 @@ fn Tally.add(edit self) { @count += 1 }
 fn Tally.total(self) -> Int { @count }
 
 fn run_task(task: Task) {
-  with_ticket(Memory, plan_nodes(task.draws + 1), ticket => {
+  with_ticket(Memory, plan_for(mediums: task.draws + 1), ticket => {
     for _ in 0..task.draws {
-      _ = Memory.draw(ticket, node)
+      _ = Memory.draw(ticket, medium)
       Drawn.add()
     }
 
@@ -128,24 +128,24 @@ const capacity = 20
 test "however jobs end, just what they drew is in use, and my ticket is still open" (
   jobs: [[Task; 3]; 2],
   first: Question,
-) with Memory = shared_heap_of(capacity), Drawn = Tally {} {
+) with Memory = shared_heap_with(mediums: capacity), Drawn = Tally {} {
   sim.allow_panics(6)
-  with_ticket(Memory, plan_nodes(1), mine => {
+  with_ticket(Memory, plan_for(mediums: 1), mine => {
     _ = cores.map(jobs, job => run_job(job))
     spare = capacity - 1 - Drawn.total()
     match first {
-      :available => expect Memory.available(node) == spare
-      :reserved => expect Memory.reserved(node) == 1
+      :available => expect Memory.available(medium) == spare
+      :reserved => expect Memory.reserved(medium) == 1
       :allocate => {
-        blocks = List.filled_by(spare, _ => Memory.allocate(node) else panic("a block was lost"))
+        blocks = List.filled_by(spare, _ => Memory.allocate(medium) else panic("a block was lost"))
         for block in blocks { Memory.free(block) }
       }
-      :reserve => with_ticket(Memory, plan_nodes(spare), _ => {})
+      :reserve => with_ticket(Memory, plan_for(mediums: spare), _ => {})
       :free_all => expect Memory.free_all() fails TicketsOpen { count: 1 }
     }
 
-    expect Memory.available(node) == spare and Memory.reserved(node) == 1
-    _ = Memory.draw(mine, node)
+    expect Memory.available(medium) == spare and Memory.reserved(medium) == 1
+    _ = Memory.draw(mine, medium)
   })
 
   expect Memory.free_all() == Drawn.total() + 1

@@ -6,9 +6,9 @@ import random
 import runtime
 import sharing { SharedHeap, with_ticket }
 import tasks
-import ./helpers { must_allocate, node, plan_nodes, shared_heap_of, spelled }
+import ./helpers { medium, must_allocate, plan_for, shared_heap_with, spelled }
 
-locked port Memory = SharedHeap<2>
+locked port Memory = SharedHeap<3>
 
 fn steps_so_far() -> Int {
   runtime.read(:test_steps) else panic("tests count their steps")
@@ -83,22 +83,22 @@ test "no draw, allocate, free or recycle takes more steps for a large block" {
 // Each task draws and recycles on a ticket of its own, and sleeps so that all are open meanwhile.
 // Every ticket is measured, since a search would be quick for the one that it starts at.
 fn shared_calls(ticket_count: Size) -> List<Steps> {
-  tasks.map_index(ticket_count, _ => with_ticket(Memory, plan_nodes(1), ticket => {
+  tasks.map_index(ticket_count, _ => with_ticket(Memory, plan_for(mediums: 1), ticket => {
     _ = tasks.sleep(1s)
     start = steps_so_far()
-    block = Memory.draw(ticket, node)
+    block = Memory.draw(ticket, medium)
     drawn = steps_so_far()
     Memory.recycle(ticket, block)
     steps = Steps { draw: drawn - start, recycle: steps_so_far() - drawn }
 
-    expect Memory.reserved(node) == ticket_count
+    expect Memory.reserved(medium) == ticket_count
     _ = tasks.sleep(1s)
     steps
   }))
 }
 
 test "with 1,000 tickets open, a shared draw or recycle takes at most twice the steps"
-    with Memory = shared_heap_of(1000) {
+    with Memory = shared_heap_with(mediums: 1000) {
   alone = shared_calls(1)[0]
   for crowded in shared_calls(1000) {
     expect crowded.draw <= 2 * alone.draw and crowded.recycle <= 2 * alone.recycle
