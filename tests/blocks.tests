@@ -35,11 +35,11 @@ test "a freed block isn't mistaken for the one that reuses its memory" {
   expect heap.block_at(small, fresh.index) == fresh and heap.block_at(small, 1) is none
 }
 
-type Misuse = free_twice | read_after_free | free_foreign | read_foreign
+type BlockMisuse = free_twice | read_after_free | free_foreign | read_foreign
 
 test "a stale or foreign block panics" {
   sim.allow_panics(1)
-  misuse = each(Misuse.all)
+  misuse = each(BlockMisuse.all)
   expect tasks.isolated(() => {
     var heap = heap_with(1, 0, 0), other = heap_with(1, 0, 0)
     block = heap.allocate(small) else return

@@ -41,9 +41,9 @@ test "the handles, links and indexes of emptied blocks give nothing" {
   }
 }
 
-type Misuse = free | read | recycle
+type UseAfterEmptying = free | read | recycle
 
-fn commit(misuse: Misuse) {
+fn commit(misuse: UseAfterEmptying) {
   var heap = heap_with(mediums: 1)
   block = must_allocate(edit heap, medium)
   heap.free_all()
@@ -59,7 +59,7 @@ fn commit(misuse: Misuse) {
 
 test "freeing, reading or recycling an emptied block panics" {
   sim.allow_panics(1)
-  misuse = each(Misuse.all)
+  misuse = each(UseAfterEmptying.all)
   expect tasks.isolated(() => commit(misuse)) fails tasks.StopReport { .. }
   expect runtime.last_stop()?.kind == "Requires"
 }

@@ -1,5 +1,5 @@
 import arrays
-import promised { Block, BlockHeap, Class, Plan, Shortage, SizeClass, Ticket }
+import promised { Block, BlockHeap, Class, Link, Plan, Shortage, SizeClass, Ticket, link_size }
 import sharing { SharedHeap }
 import tasks
 
@@ -68,6 +68,21 @@ pub fn must_allocate<n>(edit heap: BlockHeap<n>, class: Class<n>) -> Block<n> {
 pub fn allocate_many<n>(edit heap: BlockHeap<n>, class: Class<n>, count: Size) -> List<Block<n>> {
   List.filled_by(count, _ => must_allocate(edit heap, class))
 }
+
+pub fn bytes_of(link: Link) -> [u8; link_size] {
+  var bytes = [u8(0x55); link_size]
+  link.store(edit bytes, 0)
+  bytes
+}
+
+// A test provides this with `with Memory = shared_heap_with(…)`.
+pub locked port Memory = SharedHeap<3>
+
+// How many of its medium blocks are available, and how many are reserved.
+pub fn counts() -> (u32, u32) { (Memory.available(medium), Memory.reserved(medium)) }
+
+// An update's own failure.
+pub data GaveUp {}
 
 pub type Stop = by_panic | by_memory_limit
 

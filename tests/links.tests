@@ -1,16 +1,10 @@
 import promised { Block, BlockHeap, Class, Link, Plan, SizeClass, link_size }
 import sim
 import tasks
-import ./helpers { allocate_many, heap_with, medium, must_allocate, small }
+import ./helpers { allocate_many, bytes_of, heap_with, medium, must_allocate, small }
 
 fn stored_in(heap: BlockHeap<3>, holder: Block<3>, offset: Size) -> Block<3>? {
   heap.follow(Link.load(heap.bytes(holder), offset))
-}
-
-fn bytes_of(link: Link) -> [u8; link_size] {
-  var bytes = [u8(0x55); link_size]
-  link.store(edit bytes, 0)
-  bytes
 }
 
 fn all_four(edit heap: BlockHeap<3>) -> List<Block<3>> {

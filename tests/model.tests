@@ -2,7 +2,7 @@
 // works each one out from its lists.
 
 import promised { Block, BlockHeap, Class, Link, Ticket, TicketsOpen, Usage, link_size }
-import ./helpers { heap_with, large, medium, plan_for, small }
+import ./helpers { bytes_of, heap_with, large, medium, plan_for, small }
 
 // Every block has room for a link.
 const block_sizes: [Size; 3] = [16, 64, 256]
@@ -25,14 +25,14 @@ type Step =
 // A place in one of the blocks in use. Each number is cut down to what there is.
 data Spot { pick: u8, offset: u16 }
 
-// A promise lists one class for each block, and each call that was made on it.
-data Promise { reserved: List<Class<3>>, owed: List<Class<3>>, calls: List<Call> = [] }
+// The model's ticket. It lists one class for each block, and each call that was made on it.
+data Booking { reserved: List<Class<3>>, owed: List<Class<3>>, calls: List<Call> = [] }
 type Call = draw(Class<3>) | recycle(Class<3>)
 data Marked { block: Block<3>, bytes: List<u8> }
 
 type Model {
   capacities: [Capacity; 3],
-  promises: List<Promise> = [],
+  bookings: List<Booking> = [],
   in_use: List<Marked> = [],
   freed: List<Block<3>> = [],
 }
@@ -43,7 +43,7 @@ fn level_after(calls: [Call], class: Class<3>) -> Int {
   calls.count(call => call == :draw(class)) - calls.count(call => call == :recycle(class))
 }
 
-fn Promise.compare(self, usage: Usage, class: Class<3>) {
+fn Booking.compare(self, usage: Usage, class: Class<3>) {
   levels = List.filled_by(@calls.size + 1, done => level_after(@calls[..done], class))
   peak = levels.max() else panic("there's a level at the start")
   expect usage.reserved == count_of(@reserved, class) and usage.peak == peak
@@ -54,7 +54,7 @@ fn Promise.compare(self, usage: Usage, class: Class<3>) {
 }
 
 fn Model.owed(self, class: Class<3>) -> Int {
-  @promises.sum(promise => count_of(promise.owed, class))
+  @bookings.sum(booking => count_of(booking.owed, class))
 }
 
 fn Model.available(self, class: Class<3>) -> Int {
@@ -86,26 +86,20 @@ fn Model.copy_bytes(edit self, edit heap: BlockHeap<3>, from: Spot, to: Spot, wa
   heap.copy_bytes(source.block, from_offset, target.block, to_offset, length)
 }
 
-fn bytes_of(block: Block<3>) -> [u8; link_size] {
-  var bytes = [u8(0); link_size]
-  block.link().store(edit bytes, 0)
-  bytes
-}
-
 // The link may be to a block that has already been freed.
 fn Model.store_link(edit self, edit heap: BlockHeap<3>, pick: u8, spot: Spot) {
   known = @in_use.map(marked => marked.block) + @freed
   target = known[pick % known.size]
   edit holder = @in_use[spot.pick % @in_use.size]
   offset = spot.offset % (holder.bytes.size - link_size + 1)
-  holder.bytes[offset..offset + link_size].copy_from(bytes_of(target))
+  holder.bytes[offset..offset + link_size].copy_from(bytes_of(target.link()))
 
   target.link().store(edit heap.bytes(holder.block), offset)
 }
 
 // Whatever stores and copies have left at an offset, it leads to the block in use with that link.
 fn Model.compare_links(self, heap: BlockHeap<3>) {
-  owners = Map.of(@in_use, marked => (copy bytes_of(marked.block)[..], marked.block))
+  owners = Map.of(@in_use, marked => (copy bytes_of(marked.block.link())[..], marked.block))
   for holder in @in_use {
     for offset in 0..=holder.bytes.size - link_size {
       expect heap.follow(Link.load(heap.bytes(holder.block), offset))
@@ -137,22 +131,22 @@ fn Model.run(edit self, edit heap: BlockHeap<3>, edit tickets: List<Ticket<3>>, 
 
       tickets.push(take ticket)
       expect fits
-      @promises.push(Promise { reserved: owed, owed })
+      @bookings.push(Booking { reserved: owed, owed })
     }
     :draw(pick, class) => if not tickets.is_empty() {
       at = pick % tickets.size
       drawn = heap.try_draw(edit tickets[at], class)
-      edit promise = @promises[at]
-      expect (drawn is not none) == promise.owed.has(class)
-      (some(block), some(position)) = (drawn, promise.owed.find(class)) else return
-      promise.calls.push(:draw(promise.owed.remove(position)))
+      edit booking = @bookings[at]
+      expect (drawn is not none) == booking.owed.has(class)
+      (some(block), some(position)) = (drawn, booking.owed.find(class)) else return
+      booking.calls.push(:draw(booking.owed.remove(position)))
       @receive(edit heap, block, class)
     }
     :close(pick) => if not tickets.is_empty() {
       at = pick % tickets.size
       report = heap.close(tickets.remove(at))
-      promise = @promises.remove(at)
-      for class in [small, medium, large] { promise.compare(report.usage(class), class) }
+      booking = @bookings.remove(at)
+      for class in [small, medium, large] { booking.compare(report.usage(class), class) }
     }
     :allocate(class) => {
       allocated = heap.allocate(class)
@@ -169,8 +163,8 @@ fn Model.run(edit self, edit heap: BlockHeap<3>, edit tickets: List<Ticket<3>>, 
       block = @in_use.remove(pick % @in_use.size).block
       heap.recycle(edit tickets[at], block)
       @freed.push(block)
-      @promises[at].owed.push(block.class)
-      @promises[at].calls.push(:recycle(block.class))
+      @bookings[at].owed.push(block.class)
+      @bookings[at].calls.push(:recycle(block.class))
     }
     :copy_bytes(from, to, length) => if not @in_use.is_empty() {
       @copy_bytes(edit heap, from, to, length)
@@ -183,11 +177,11 @@ fn Model.run(edit self, edit heap: BlockHeap<3>, edit tickets: List<Ticket<3>>, 
 // Every block in use is freed, unless a ticket is open.
 fn Model.free_all(edit self, edit heap: BlockHeap<3>) {
   freed = heap.free_all() catch refused {
-    expect not @promises.is_empty() and refused == TicketsOpen { count: @promises.size }
+    expect not @bookings.is_empty() and refused == TicketsOpen { count: @bookings.size }
     return
   }
 
-  expect @promises.is_empty() and freed == @in_use.size
+  expect @bookings.is_empty() and freed == @in_use.size
   @freed.extend(@in_use.map(marked => marked.block))
   @in_use.clear()
 }
@@ -215,8 +209,8 @@ fn check_jobs(capacities: [Capacity; 3], jobs: [List<Step>]) {
   }
 
   // However the run went, every promise is still kept in full.
-  while model.promises.first() is some(promise) {
-    for class in copy promise.owed { model.run(edit heap, edit tickets, :draw(0, class)) }
+  while model.bookings.first() is some(booking) {
+    for class in copy booking.owed { model.run(edit heap, edit tickets, :draw(0, class)) }
     model.run(edit heap, edit tickets, :close(0))
     model.compare(heap)
   }

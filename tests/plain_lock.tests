@@ -6,7 +6,7 @@ import sim
 import tasks
 import ./helpers { Stop, availability, get_stopped, heap_with, large, limits, plan_for, small }
 
-locked port Memory = LockedHeap
+locked port Locked = LockedHeap
 
 port type LockedHeap { heap: BlockHeap<3> }
 
@@ -48,13 +48,13 @@ pub fn LockedHeap.reserved(self, class: Class<3>) -> u32 { @heap.reserved(class)
 
 // Returns false if it was refused, and otherwise has to get its blocks and keep them to itself.
 fn update(mark: u8) -> Bool {
-  var ticket = Memory.reserve(plan_for(2, 0, 1)) else return false
+  var ticket = Locked.reserve(plan_for(2, 0, 1)) else return false
   var blocks = List<Block<3>>()
-  for class in [small, large, small][..mark] { blocks.push(Memory.draw(edit ticket, class, mark)) }
-  Memory.close(take ticket)
+  for class in [small, large, small][..mark] { blocks.push(Locked.draw(edit ticket, class, mark)) }
+  Locked.close(take ticket)
   for block in blocks {
-    expect Memory.is_marked(block, mark)
-    Memory.free(block)
+    expect Locked.is_marked(block, mark)
+    Locked.free(block)
   }
 
   true
@@ -63,12 +63,12 @@ fn update(mark: u8) -> Bool {
 // Takes every large block that it can get.
 fn hoard() {
   var blocks = List<Block<3>>()
-  while Memory.allocate(large) is some(block) { blocks.push(block) }
-  for block in blocks { Memory.free(block) }
+  while Locked.allocate(large) is some(block) { blocks.push(block) }
+  for block in blocks { Locked.free(block) }
 }
 
 test "three updates and a hoarder run at once, and every accepted update finishes" {
-  with Memory = LockedHeap { heap: heap_with(4, 0, 3) } {
+  with Locked = LockedHeap { heap: heap_with(4, 0, 3) } {
     simulate(only: [], () => {
       _ = cores.map([u8(0), 1, 2, 3], caller => if caller == 0 {
         hoard()
@@ -77,36 +77,36 @@ test "three updates and a hoarder run at once, and every accepted update finishe
       })
     })
 
-    expect Memory.availability() == [4, 0, 3]
+    expect Locked.availability() == [4, 0, 3]
     expect update(3)
   }
 }
 
 // Frees a block, and then frees whatever its link still gives, while others reuse the memory.
 fn free_by_stale_link() {
-  block = Memory.allocate(small) else return
+  block = Locked.allocate(small) else return
   link = block.link()
-  Memory.free(block)
+  Locked.free(block)
   for _ in 0..3 {
-    if Memory.follow(link) is some(found) { Memory.free(found) }
+    if Locked.follow(link) is some(found) { Locked.free(found) }
   }
 }
 
 // Copies its mark into a second block, and expects both blocks to be its own to the end.
 fn split(mark: u8) {
-  var ticket = Memory.reserve(plan_for(1, 0, 1)) else return
-  full = Memory.draw(edit ticket, large, mark)
-  sibling = Memory.draw(edit ticket, small, 0)
-  Memory.copy_start(full, sibling)
-  Memory.close(take ticket)
+  var ticket = Locked.reserve(plan_for(1, 0, 1)) else return
+  full = Locked.draw(edit ticket, large, mark)
+  sibling = Locked.draw(edit ticket, small, 0)
+  Locked.copy_start(full, sibling)
+  Locked.close(take ticket)
   for block in [full, sibling] {
-    expect Memory.follow(block.link()) == block and Memory.is_marked(block, mark)
-    Memory.free(block)
+    expect Locked.follow(block.link()) == block and Locked.is_marked(block, mark)
+    Locked.free(block)
   }
 }
 
 test "a stale link never frees a block in the middle of someone else's update" {
-  with Memory = LockedHeap { heap: heap_with(2, 0, 2) } {
+  with Locked = LockedHeap { heap: heap_with(2, 0, 2) } {
     simulate(only: [], () => {
       _ = cores.map([u8(0), 1, 2], caller => if caller == 0 {
         free_by_stale_link()
@@ -115,57 +115,57 @@ test "a stale link never frees a block in the middle of someone else's update" {
       })
     })
 
-    expect Memory.availability() == [2, 0, 2]
+    expect Locked.availability() == [2, 0, 2]
   }
 }
 
 // Moves its mark through three new blocks, with only one reserved.
 fn rebuild(first: Block<3>, mark: u8) {
   plan = Plan.repeat(3, Plan.sequence([Plan.block(large), Plan.recycle(1, large)]))
-  var ticket = Memory.reserve(plan) else return Memory.free(first)
+  var ticket = Locked.reserve(plan) else return Locked.free(first)
   var current = first
   for _ in 0..3 {
-    next = Memory.draw(edit ticket, large, mark)
-    Memory.recycle(edit ticket, current)
-    expect Memory.follow(current.link()) is none and Memory.is_marked(next, mark)
+    next = Locked.draw(edit ticket, large, mark)
+    Locked.recycle(edit ticket, current)
+    expect Locked.follow(current.link()) is none and Locked.is_marked(next, mark)
     current = next
   }
 
-  Memory.close(take ticket)
-  Memory.free(current)
+  Locked.close(take ticket)
+  Locked.free(current)
 }
 
 test "two rebuilds and a hoarder run at once, and no recycled block is taken or lost" {
   larges = each(u32(3), 4)
-  with Memory = LockedHeap { heap: heap_with(0, 0, larges) } {
+  with Locked = LockedHeap { heap: heap_with(0, 0, larges) } {
     simulate(only: [], () => {
       _ = cores.map([u8(0), 1, 2], caller => if caller == 0 {
         for _ in 0..3 { hoard() }
-      } else if Memory.allocate(large) is some(first) {
+      } else if Locked.allocate(large) is some(first) {
         rebuild(first, caller)
       })
     })
 
-    expect Memory.availability() == [0, 0, larges]
+    expect Locked.availability() == [0, 0, larges]
   }
 }
 
 // Leaves its blocks in use, and returns how many it drew.
 fn draw_and_leave() -> Int {
-  var ticket = Memory.reserve(plan_for(2, 0, 1)) else return 0
-  blocks = [small, large, small].map(class => Memory.draw(edit ticket, class, 7))
-  expect blocks.all(block => Memory.is_marked(block, 7))
-  Memory.close(take ticket)
+  var ticket = Locked.reserve(plan_for(2, 0, 1)) else return 0
+  blocks = [small, large, small].map(class => Locked.draw(edit ticket, class, 7))
+  expect blocks.all(block => Locked.is_marked(block, 7))
+  Locked.close(take ticket)
   3
 }
 
 // Returns how many blocks were freed, which is 0 if it was refused.
 fn try_emptying() -> Int {
-  Memory.free_all() catch TicketsOpen(_) { 0 }
+  Locked.free_all() catch TicketsOpen(_) { 0 }
 }
 
 test "a heap is emptied while others draw, and each block is kept and then counted once" {
-  with Memory = LockedHeap { heap: heap_with(4, 0, 2) } {
+  with Locked = LockedHeap { heap: heap_with(4, 0, 2) } {
     simulate(only: [], () => {
       changes = cores.map([0, 1, 2, 3], caller => if caller == 0 {
         -try_emptying() - try_emptying()
@@ -173,10 +173,10 @@ test "a heap is emptied while others draw, and each block is kept and then count
         draw_and_leave()
       })
 
-      expect Memory.free_all() == changes.sum()
+      expect Locked.free_all() == changes.sum()
     })
 
-    expect Memory.availability() == [4, 0, 2]
+    expect Locked.availability() == [4, 0, 2]
   }
 }
 
@@ -184,31 +184,31 @@ test "a heap is emptied while others draw, and each block is kept and then count
 fn lose_ticket(plan: Plan<3>, stop: Stop) {
   sim.allow_panics(1)
   expect tasks.isolated(limits: limits, () => {
-    theirs = Memory.reserve(plan) else return
+    theirs = Locked.reserve(plan) else return
     get_stopped(stop)
-    Memory.close(take theirs)
+    Locked.close(take theirs)
   }) fails tasks.StopReport { .. }
 }
 
 test "a stopped task's blocks stay reserved, and other promises are still kept" {
   stop = each(Stop.all)
-  with Memory = LockedHeap { heap: heap_with(2, 0, 0) } {
-    var mine = try Memory.reserve(Plan.block(small))
+  with Locked = LockedHeap { heap: heap_with(2, 0, 0) } {
+    var mine = try Locked.reserve(Plan.block(small))
     lose_ticket(Plan.block(small), stop)
-    _ = Memory.draw(edit mine, small, 7)
-    Memory.close(take mine)
-    expect Memory.reserved(small) == 1
+    _ = Locked.draw(edit mine, small, 7)
+    Locked.close(take mine)
+    expect Locked.reserved(small) == 1
   }
 }
 
 test "a lost ticket counts as open, and the rest of the heap can still be used" {
-  with Memory = LockedHeap { heap: heap_with(10, 0, 0) } {
+  with Locked = LockedHeap { heap: heap_with(10, 0, 0) } {
     lose_ticket(plan_for(4, 0, 0), :by_panic)
-    expect Memory.availability() == [6, 0, 0] and Memory.reserved(small) == 4
-    expect Memory.free_all() fails TicketsOpen { count: 1 }
+    expect Locked.availability() == [6, 0, 0] and Locked.reserved(small) == 4
+    expect Locked.free_all() fails TicketsOpen { count: 1 }
 
-    var mine = try Memory.reserve(plan_for(6, 0, 0))
-    for _ in 0..6 { _ = Memory.draw(edit mine, small, 7) }
-    Memory.close(take mine)
+    var mine = try Locked.reserve(plan_for(6, 0, 0))
+    for _ in 0..6 { _ = Locked.draw(edit mine, small, 7) }
+    Locked.close(take mine)
   }
 }

@@ -111,10 +111,10 @@ test "a recycled block is gone for good, and its bytes aren't cleared" {
   heap.close(take ticket)
 }
 
-type Misuse = recycle_again | free_again | foreign_block | foreign_ticket | foreign_heap
+type RecycleMisuse = recycle_again | free_again | foreign_block | foreign_ticket | foreign_heap
 
 // The other heap's block differs from b only in its heap.
-fn commit(misuse: Misuse) {
+fn commit(misuse: RecycleMisuse) {
   var heap = heap_with(mediums: 1), other = heap_with(mediums: 1)
   a = must_allocate(edit heap, medium)
   other.free(must_allocate(edit other, medium))
@@ -137,7 +137,7 @@ fn commit(misuse: Misuse) {
 // A `require` is tested before the call's body runs, so nothing has changed.
 test "a recycled block, or another heap's block or ticket, panics" {
   sim.allow_panics(1)
-  misuse = each(Misuse.all)
+  misuse = each(RecycleMisuse.all)
   expect tasks.isolated(() => commit(misuse)) fails tasks.StopReport { .. }
   expect runtime.last_stop()?.kind == "Requires"
 }

@@ -4,14 +4,9 @@ import cores
 import promised { Block, Link, Plan, Shortage, TicketsOpen, link_size }
 import sharing { Misuse, SharedHeap, SharedTicket, with_ticket }
 import tasks
-import ./helpers { large, medium, plan_for, shared_heap_with }
+import ./helpers { GaveUp, Memory, counts, large, medium, plan_for, shared_heap_with }
 
-locked port Memory = SharedHeap<3>
 locked port Other = SharedHeap<3>
-
-fn counts() -> (u32, u32) { (Memory.available(medium), Memory.reserved(medium)) }
-
-fn must_allocate() -> Block<3> { Memory.allocate(medium) else panic("the heap has room") }
 
 fn contents(block: Block<3>) -> [u8; 64] {
   var bytes = [u8(0); 64]
@@ -55,7 +50,7 @@ fn expect_not_open(ticket: SharedTicket, block: Block<3>) {
 
 test "a closed ticket is refused, even once another is open"
     with Memory = shared_heap_with(mediums: 3) {
-  block = must_allocate()
+  block = try Memory.allocate(medium)
   with_ticket(Memory, plan_for(mediums: 2), closed => {
     _ = Memory.close(closed)
     with_ticket(Memory, plan_for(mediums: 2), _ => {
@@ -69,7 +64,7 @@ test "a closed ticket is refused, even once another is open"
 
 test "another heap's ticket or block is refused, and stays good in its own"
     with Memory = shared_heap_with(mediums: 2), Other = shared_heap_with(mediums: 2) {
-  mine = must_allocate()
+  mine = try Memory.allocate(medium)
   with_ticket(
     Memory,
     plan_for(mediums: 1),
@@ -92,7 +87,7 @@ test "another heap's ticket or block is refused, and stays good in its own"
 }
 
 test "a range that isn't inside its block is refused" with Memory = shared_heap_with(mediums: 1) {
-  block = must_allocate()
+  block = try Memory.allocate(medium)
   Memory.write_bytes(block, 0, [7; 64])
   offset = each(Int.min_value(), -1, 63, 64, 65, Int.max_value())
   var buffer = [u8(1), 2]
@@ -106,7 +101,7 @@ test "a range that isn't inside its block is refused" with Memory = shared_heap_
 
 test "a call that's wrong twice is refused for its ticket, and then for each block or range in turn"
     with Memory = shared_heap_with(mediums: 3) {
-  (in_use, freed) = (must_allocate(), must_allocate())
+  (in_use, freed) = (try Memory.allocate(medium), try Memory.allocate(medium))
   Memory.free(freed)
   with_ticket(Memory, plan_for(mediums: 1), closed => {
     _ = Memory.close(closed)
@@ -121,7 +116,7 @@ test "a call that's wrong twice is refused for its ticket, and then for each blo
 
 test "bytes and links are written, copied and read back"
     with Memory = shared_heap_with(mediums: 2, larges: 1) {
-  (a, b) = (must_allocate(), must_allocate())
+  (a, b) = (try Memory.allocate(medium), try Memory.allocate(medium))
   Memory.write_bytes(b, 0, [7; 64])
   var bytes = [u8(0); link_size]
   a.link().store(edit bytes, 0)
@@ -135,8 +130,6 @@ test "bytes and links are written, copied and read back"
   expect Memory.follow(Link.load(found, 0)) == a
   expect Memory.block_at(medium, b.index) == b and Memory.class_for(65) == large
 }
-
-data GaveUp {}
 
 test "a ticket is closed when its update returns or fails"
     with Memory = shared_heap_with(mediums: 5) {

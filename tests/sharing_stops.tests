@@ -2,14 +2,12 @@
 
 import cores
 import promised { Plan, TicketsOpen }
-import sharing { SharedHeap, with_ticket }
+import sharing { with_ticket }
 import sim
 import tasks
-import ./helpers { Stop, get_stopped, limits, medium, plan_for, shared_heap_with }
-
-locked port Memory = SharedHeap<3>
-
-fn counts() -> (u32, u32) { (Memory.available(medium), Memory.reserved(medium)) }
+import ./helpers {
+  GaveUp, Memory, Stop, counts, get_stopped, limits, medium, plan_for, shared_heap_with,
+}
 
 test "a stopped job's ticket is closed, and what it drew stays in use"
     with Memory = shared_heap_with(mediums: 10) {
@@ -82,8 +80,6 @@ data Task { draws: Few, seconds: Few, ending: Ending, is_isolated: Bool }
 
 // Any of these may be the first call after a stop.
 type Question = available | reserved | allocate | reserve | free_all
-
-data GaveUp {}
 
 // Counts draws apart from the heap. A task can't be stopped between a draw and its count.
 locked port Drawn = Tally { add, total }

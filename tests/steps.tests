@@ -4,11 +4,9 @@
 import promised { Block, BlockHeap, Class, Link, Plan, SizeClass }
 import random
 import runtime
-import sharing { SharedHeap, with_ticket }
+import sharing { with_ticket }
 import tasks
-import ./helpers { medium, must_allocate, plan_for, shared_heap_with, spelled }
-
-locked port Memory = SharedHeap<3>
+import ./helpers { Memory, medium, must_allocate, plan_for, shared_heap_with, spelled }
 
 fn steps_so_far() -> Int {
   runtime.read(:test_steps) else panic("tests count their steps")

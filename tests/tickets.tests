@@ -49,10 +49,10 @@ test "a ticket can't go beyond its plan, even after freeing what it drew" {
   heap.close(take ticket)
 }
 
-type Misuse = overdraw | draw_foreign | try_draw_foreign | close_foreign
+type TicketMisuse = overdraw | draw_foreign | try_draw_foreign | close_foreign
 
 // The heap has a block reserved for someone else, which each misuse would otherwise steal.
-fn commit(misuse: Misuse) {
+fn commit(misuse: TicketMisuse) {
   var heap = heap_with(1, 0, 0), other = heap_with(1, 0, 0)
   _victim = must_reserve(edit heap, Plan.block(small))
   var empty = must_reserve(edit heap, Plan<3>.nothing())
@@ -69,7 +69,7 @@ fn commit(misuse: Misuse) {
 
 test "drawing beyond a plan, or on another heap, panics" {
   sim.allow_panics(1)
-  misuse = each(Misuse.all)
+  misuse = each(TicketMisuse.all)
   expect tasks.isolated(() => commit(misuse)) fails tasks.StopReport { .. }
   expect runtime.last_stop()?.kind == "Requires"
 }
