@@ -1,6 +1,7 @@
 // Copies most of a very large block, and checks that a short copy is no slower for being in one.
 
 import promised { Block, BlockHeap, Class, SizeClass }
+import ./stopwatch { fastest_micros }
 
 const large_size = 64 << 20
 const short_length = 16
@@ -17,19 +18,12 @@ fn Blocks.new(block_size: Size) -> Blocks {
   Blocks { heap, source: targets[2], targets }
 }
 
-// Other work on the machine can only make a round slower, so the fastest round is the one to judge.
 fn Blocks.short_copy_micros(edit self) -> Int {
-  var fastest = forever
-  for _ in 0..50 {
-    start = Clock.monotonic()
+  fastest_micros(() => {
     for _ in 0..1000 {
       for target in @targets { @heap.copy_bytes(@source, 1, target, 0, short_length) }
     }
-
-    fastest = min(fastest, Clock.monotonic() - start)
-  }
-
-  fastest.micros()
+  })
 }
 
 fn pattern(at: Int) -> u8 { u8(at % 251) }

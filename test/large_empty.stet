@@ -2,6 +2,7 @@
 // slower for large blocks.
 
 import promised { BlockHeap, Class, SizeClass }
+import ./stopwatch { fastest_micros }
 
 const only = Class<1>.at(0)
 const many = 4_000_000
@@ -26,20 +27,14 @@ fn run_jobs() {
   }
 }
 
-// Other work on the machine can only make a round slower, so the fastest round is the one to judge.
 fn emptying_micros(block_size: Size) -> Int {
-  var heap = BlockHeap.new([SizeClass { block_size, block_count: 64 }]), fastest = forever
-  for _ in 0..50 {
-    start = Clock.monotonic()
+  var heap = BlockHeap.new([SizeClass { block_size, block_count: 64 }])
+  fastest_micros(() => {
     for _ in 0..100 {
       while heap.allocate(only) is not none {}
       heap.free_all()
     }
-
-    fastest = min(fastest, Clock.monotonic() - start)
-  }
-
-  fastest.micros()
+  })
 }
 
 fn main() {

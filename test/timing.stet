@@ -2,10 +2,10 @@
 // It reaches larger heaps than tests/steps.tests, and doesn't rely on what counts as a step.
 
 import promised { Block, BlockHeap, Class, Plan, SizeClass }
+import ./stopwatch { fastest_micros }
 
 const only = Class<1>.at(0)
 const batch = 100
-const rounds = 50
 
 // The batch stays in the cache, so an honest draw takes about the same time in every heap. One that
 // goes through the blocks takes thousands of times as long in the larger ones.
@@ -15,11 +15,9 @@ fn new_heap(block_count: u32) -> BlockHeap<1> {
   BlockHeap.new([SizeClass { block_size: 1, block_count }])
 }
 
-// Other work on the machine can only make a round slower, so the fastest round is the one to judge.
 fn batch_micros(edit heap: BlockHeap<1>) -> Int {
-  var fastest = forever, blocks = List<Block<1>>()
-  for _ in 0..rounds {
-    start = Clock.monotonic()
+  var blocks = List<Block<1>>()
+  fastest_micros(() => {
     for _ in 0..10 {
       var ticket = heap.reserve(Plan.repeat(batch, Plan.block(only)))
       for _ in 0..batch / 2 {
@@ -30,11 +28,7 @@ fn batch_micros(edit heap: BlockHeap<1>) -> Int {
       heap.close(take ticket)
       while blocks.pop() is some(block) { heap.free(block) }
     }
-
-    fastest = min(fastest, Clock.monotonic() - start)
-  }
-
-  fastest.micros()
+  })
 }
 
 fn main() {
