@@ -171,7 +171,7 @@ pub fn BlockHeap.issued<n>(self, ticket: Ticket<n>) -> Bool { ticket.promise.hea
 // Returns one of a ticket's blocks, in constant time. Its bytes aren't cleared. It panics if the
 // ticket has none left in that class, which means that the caller didn't follow its plan.
 //
-// The proofs in proofs/ need this, try_draw, recycle and close to be inline.
+// The proofs in claims/ need this, try_draw, recycle and close to be inline.
 pub inline fn BlockHeap.draw<n>(edit self, edit ticket: Ticket<n>, class: Class<n>) -> Block<n> {
   require @issued(ticket), ticket.left(class) > 0
 

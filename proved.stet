@@ -1,17 +1,17 @@
 // The claims that span several calls. Each is on a function that makes the real calls, and that's
 // only here to be proved. The package's users can't import this module.
 //
-// Start at proofs/the_promise.stet. A new generic function is only proved once it's called from
-// proofs/each_size.stet.
+// Start at claims/the_promise.stet. A new generic function is only proved once it's called from
+// claims/each_size.stet.
 
 // The main promise, and the terms that it's stated in.
-part proofs/the_promise, proofs/descriptions, proofs/other_callers
+part claims/the_promise, claims/descriptions, claims/other_callers
 
 // The other rules.
-part proofs/blocks, proofs/links, proofs/emptying, proofs/panics, proofs/shared_heap
+part claims/blocks, claims/links, claims/emptying, claims/panics, claims/shared_heap
 
-// What only the prover needs.
-part proofs/levels, proofs/worst_paths, proofs/each_size
+// What only the prover needs. Importers aren't given proofs/, so it can have nothing but lemmas.
+part claims/each_size, proofs/levels, proofs/worst_paths
 
 import ./plan { highest, highest_pass, total }
 import ./pool { worn_out }
