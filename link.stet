@@ -17,6 +17,7 @@ pub const link_size = 16
 pub fn Link.nothing() -> Link {
   claim result == Link.load([0; link_size], 0)
 
+  // Storing flips the bits of class_mark, so this is the class index that's stored as 0.
   Link { class_index: class_mark, index: 0, generation: 0 }
 }
 
@@ -47,6 +48,9 @@ pub fn Link.store(self, edit bytes: [u8], offset: Size) {
 // no other bytes can pass for it.
 pub proof fn is_exactly_its_bytes(a: [u8], a_offset: Size, b: [u8], b_offset: Size) {
   require a_offset + link_size <= a.size, b_offset + link_size <= b.size
+
+  // Every real slice meets this, but a lemma has to say so before importers can rely on it.
+  require a.size <= Size.max_items(), b.size <= Size.max_items()
 
   claim (Link.load(a, a_offset) == Link.load(b, b_offset))
     == (a[a_offset..a_offset + link_size] == b[b_offset..b_offset + link_size])
