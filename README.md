@@ -36,7 +36,11 @@ fn main() {
   if heap.follow(Link.load(heap.bytes(second), 0)) is some(child) { heap.free(child) }
 }
 ```
-That prints `drew 1 of 2 x 64 B, 1 of 3 x 512 B, and left 1088 of 1664 bytes unused`. demo/main.stet is a B+ tree whose inserts never need undoing.
+That prints:
+```text
+drew 1 of 2 x 64 B, 1 of 3 x 512 B, and left 1088 of 1664 bytes unused
+```
+demo/main.stet is a B+ tree whose inserts never need undoing.
 
 ### Rebuilding with one block to spare
 A block that you recycle goes back into your ticket, where nobody else can take it. In each class, a path's *level* starts at 0, rises by one at each draw, and falls by one for each block recycled. A plan needs the highest level that any of its paths reaches. So this moves all 999 nodes of a list in a heap of 1,000 blocks:
@@ -85,7 +89,10 @@ fn main() {
   Console.print("{heap.close(take ticket)}")
 }
 ```
-That prints `peaked at 1 of 1 x 64 B (drew 999, recycled 999), and left 0 of 64 bytes unused`.
+That prints:
+```text
+peaked at 1 of 1 x 64 B (drew 999, recycled 999), and left 0 of 64 bytes unused
+```
 
 **A plain `free` in place of a described recycle leaves the plan.** The block goes to the heap and not to your ticket, so a later draw may panic. Here the second one would.
 
@@ -111,7 +118,11 @@ fn main() {
   run_job(edit heap, 1000)
 }
 ```
-That prints `the first job left 700 blocks behind`, and the second job has the whole heap.
+That prints:
+```text
+the first job left 700 blocks behind
+```
+The second job has the whole heap.
 
 **Emptying is refused while any ticket is open,** even one that reserved nothing or has nothing left, since its update may still need the blocks that it drew or means to recycle. `free_all` then fails with `TicketsOpen`, which has their `count`, and changes nothing.
 

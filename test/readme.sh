@@ -1,20 +1,26 @@
 #!/bin/sh
-# Runs README.md's example of sharing a heap, and compares what it prints with what README.md says.
+# Builds each of README.md's examples as it stands, in a project that's set up as README.md says.
+# Each has to print just what's in the block of text after it.
 set -eu
 
-mkdir -p tmp
-program=tmp/readme.stet
-trap 'rm -f $program' EXIT
+package=$PWD
+project=$(mktemp -d)
+trap 'rm -rf "$project"' EXIT
+cd "$project"
 
-# Prints the section's block in the given language.
-block() {
-  sed -n '/^### Sharing a heap/,/^### The calls/p' README.md | sed -n "/^\`\`\`$1/,/^\`\`\`\$/p" | sed '1d;$d'
-}
+grep '^stet ' "$package/package.stet" > package.stet
+stet add "$package" me/promised
+echo '  may use tasks' >> package.stet
 
-# Inside the package, its modules have shorter names.
-block stet | sed 's|me/promised/||; s|me/promised|promised|' > $program
-printed=$(stet run $program)
-if [ "$printed" != "$(block text)" ]; then
-  printf 'the example printed:\n%s\n' "$printed"
-  exit 1
-fi
+awk '
+  /^```stet$/ { count += 1; file = "example" count ".stet"; next }
+  /^```text$/ { file = "example" count ".expected"; next }
+  /^```$/ { file = "" }
+  file { print > file }
+' "$package/README.md"
+
+for example in example*.stet; do
+  stet build "$example" -o tmp/example
+  tmp/example > printed
+  diff -u "${example%.stet}.expected" printed
+done
