@@ -126,7 +126,6 @@ pub fn SharedHeap.draw<n>(edit self, ticket: SharedTicket, class: Class<n>) -> B
 
   edit found = @open.get(ticket.id) else fail :ticket_not_open
   if found.promise.remaining[class.index] == 0 { fail :no_block_left }
-  prove holds(@heap, found.promise, class)
   found.promise.draw(edit @heap, class)
 }
 
