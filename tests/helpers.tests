@@ -1,4 +1,3 @@
-import arrays
 import promised { Block, BlockHeap, Class, Link, Plan, Shortage, SizeClass, Ticket, link_size }
 import sharing { SharedHeap }
 import tasks
@@ -10,7 +9,11 @@ pub const large = Class<3>.at(2)
 const usual_sizes: [Size; 3] = [8, 64, 512]
 
 fn size_classes(counts: [u32; 3], sizes: [Size; 3]) -> [SizeClass; 3] {
-  arrays.map([0, 1, 2], at => SizeClass { block_size: sizes[at], block_count: counts[at] })
+  [
+    SizeClass { block_size: sizes[0], block_count: counts[0] },
+    SizeClass { block_size: sizes[1], block_count: counts[1] },
+    SizeClass { block_size: sizes[2], block_count: counts[2] },
+  ]
 }
 
 // A heap with this many blocks of each class.
